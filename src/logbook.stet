@@ -1,0 +1,106 @@
+// The station's log as text: a line of limits, and then a record on each line.
+import time
+import ./records { DriftPpm, Encounter, Fix, Limits, Note, Reading, Record, Stamp, parse_u32 }
+
+// Reports cite a note by its line in the log.
+pub data CitedNote { line: Int, note: Note }
+
+pub data Logbook { limits: Limits, readings: List<Reading> = [], notes: List<CitedNote> = [] }
+
+pub table Problem | message: Str {
+  bad_limits      | "expected limits drift_ppm=N delay_ms=N fix_error_ms=N, with a drift below 1000000"
+  changed_limits  | "these limits differ from the first ones"
+  bad_record      | "expected reading STAMP VALUE, fix STAMP TIME or encounter STAMP heard STAMP"
+  bad_stamp       | "a stamp is LOGGER/BOOT@COUNTER, each a number from 0 to 4294967295"
+  bad_time        | "expected a time such as 2027-01-01T06:00:00Z"
+  bad_value       | "a value can't hold control characters"
+  heard_itself    | "a logger can't hear its own beacon"
+}
+
+pub data BadLine { line: Int, problem: Problem }
+
+pub BadLine is Shown {
+  fn text(self) -> Text { "line {@line}: {@problem.message}" }
+}
+
+pub fn parse(text: Str) -> Logbook {
+  lines = text.trim_prefix("\u{feff}").lines()
+  var logbook: Logbook? = none
+  for index, line in lines {
+    words = line.words().list()
+    if words.is_empty() or words[0].starts_with("#") { continue }
+    {
+      if edit logbook is some(started) {
+        started.add_line(index + 1, words)
+      } else {
+        logbook = Logbook { limits: parse_limits(words) else fail Problem.bad_limits }
+      }
+    } catch problem {
+      fail BadLine { line: index + 1, problem }
+    }
+  }
+
+  logbook else fail BadLine { line: lines.size + 1, problem: :bad_limits }
+}
+
+fn Logbook.add_line(edit self, line: Int, words: [Str]) {
+  // Logs that were joined end to end repeat their limits.
+  if words is ["limits", ..] {
+    limits = parse_limits(words) else fail Problem.bad_limits
+    if limits != @limits { fail Problem.changed_limits }
+    return
+  }
+
+  match parse_record(words) {
+    :reading(reading) => @readings.push(reading)
+    :note(note) => @notes.push(CitedNote { line, note })
+  }
+}
+
+fn parse_limits(words: [Str]) -> Limits? {
+  ["limits", drift, delay, fix_error] = words else return none
+  Limits {
+    drift_ppm: try DriftPpm.of(try parse_u32(try drift.strip_prefix("drift_ppm="))),
+    delay_ms: try parse_u32(try delay.strip_prefix("delay_ms=")),
+    fix_error_ms: try parse_u32(try fix_error.strip_prefix("fix_error_ms=")),
+  }
+}
+
+fn parse_record(words: [Str]) -> Record {
+  match words {
+    ["reading", at, value] => {
+      if value.chars.any(char => char.is_unsafe_to_print()) { fail Problem.bad_value }
+      :reading(Reading { at: parse_stamp(at), value })
+    }
+    ["fix", at, moment] =>
+      :note(:fix(Fix { at: parse_stamp(at), time: time.parse(moment) else fail Problem.bad_time }))
+    ["encounter", heard, "heard", sent] => {
+      encounter = Encounter { heard: parse_stamp(heard), sent: parse_stamp(sent) }
+      if encounter.heard.run.logger == encounter.sent.run.logger { fail Problem.heard_itself }
+      :note(:encounter(encounter))
+    }
+    else => fail Problem.bad_record
+  }
+}
+
+fn parse_stamp(word: Str) -> Stamp { Stamp.parse(word) else fail Problem.bad_stamp }
+
+pub fn format(limits: Limits, entries: [Record]) -> Text {
+  var text = "limits drift_ppm={limits.drift_ppm} delay_ms={limits.delay_ms}"
+  text.add(" fix_error_ms={limits.fix_error_ms}\n")
+  for record in entries {
+    match record {
+      :reading(reading) => text.add("reading {reading.at} {reading.value}\n")
+      :note(note) => text.add("{format_note(note)}\n")
+    }
+  }
+
+  text
+}
+
+pub fn format_note(note: Note) -> Text {
+  match note {
+    :fix(fix) => "fix {fix.at} {time.format(fix.time)}"
+    :encounter(encounter) => "encounter {encounter.heard} heard {encounter.sent}"
+  }
+}

@@ -1,0 +1,40 @@
+const limits_line = "limits drift_ppm=50 delay_ms=200 fix_error_ms=10\n"
+
+test "a log is read with its line numbers, and written back" {
+  body = "fix 1/1@60 2027-01-01T06:00:00.250Z\nencounter 2/7@5 heard 1/1@90\n"
+  logbook = parse("# Ridge plot\n{limits_line}\nreading 2/7@4294967295 -1.5\r\n{body}")
+  expect logbook.limits == Limits { drift_ppm: 50, delay_ms: 200, fix_error_ms: 10 }
+  expect logbook.readings.map(reading => "{reading.at} {reading.value}") == ["2/7@4294967295 -1.5"]
+  expect logbook.notes.map(cited => cited.line) == [5, 6]
+  expect format(logbook.limits, logbook.notes.map(cited => Record.note(cited.note)))
+    == "{limits_line}{body}"
+}
+
+test "any limits, reading and fix read back the same" (limits: Limits, at: Stamp, micros: u32) {
+  reading = Reading { at, value: "24.5" }
+  note = Note.fix(Fix { at, time: Moment.epoch() + 1us * Int(micros) })
+  expect parse(format(limits, [:reading(reading), :note(note)]))
+    == Logbook { limits, readings: [reading], notes: [CitedNote { line: 3, note }] }
+}
+
+fn expect_refused(line: Str, problem: Problem) {
+  expect parse("{limits_line}{line}") fails BadLine { line: 2, problem }
+}
+
+test "a bad line is refused" {
+  expect_refused("reading 1/1@0", :bad_record)
+  expect_refused("reading 1@0 5", :bad_stamp)
+  expect_refused("reading 1/1@-1 5", :bad_stamp)
+  expect_refused("reading 1/1@4294967296 5", :bad_stamp)
+  expect_refused("reading 1/1@0 \u{1b}[2J", :bad_value)
+  expect_refused("fix 1/1@0 2027-02-30T00:00:00Z", :bad_time)
+  expect_refused("encounter 1/2@0 heard 1/1@9", :heard_itself)
+  expect_refused("limits drift_ppm=51 delay_ms=200 fix_error_ms=10", :changed_limits)
+  expect_refused("limits drift_ppm=1000000 delay_ms=200 fix_error_ms=10", :bad_limits)
+}
+
+test "the limits come first, and may be repeated" {
+  expect parse("") fails BadLine { line: 1, problem: :bad_limits }
+  expect parse("reading 1/1@0 5\n{limits_line}") fails BadLine { line: 1, problem: :bad_limits }
+  expect parse(limits_line.repeat(2)) == parse(limits_line)
+}

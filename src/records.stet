@@ -1,0 +1,55 @@
+// What loggers write down, and the limits that their hardware is stated to keep.
+
+pub type LoggerId = u32
+
+// The whole seconds that a logger's own clock has counted since it booted.
+pub type Counter = u32
+
+// The time from one boot of a logger until its power fails.
+pub data Run { logger: LoggerId, boot: u32 }
+
+// All that a logger knows about when something happened.
+pub data Stamp { run: Run, counter: Counter }
+
+pub Run is Ordered
+pub Stamp is Ordered
+
+pub Run is Shown {
+  fn text(self) -> Text { "{@logger}/{@boot}" }
+}
+
+pub Stamp is Shown {
+  fn text(self) -> Text { "{@run}@{@counter}" }
+}
+
+pub fn Run.at(self, counter: Counter) -> Stamp { Stamp { run: self, counter } }
+
+// Reads LOGGER/BOOT@COUNTER, as in 7/2@3600.
+pub fn Stamp.parse(text: Str) -> Stamp? {
+  (logger, some(rest)) = text.cut('/') else return none
+  (boot, some(counter)) = rest.cut('@') else return none
+  run = Run { logger: try parse_u32(logger), boot: try parse_u32(boot) }
+  run.at(try parse_u32(counter))
+}
+
+pub fn parse_u32(digits: Str) -> u32? { u32.of(try digits.to_u64()) }
+
+pub data Reading { at: Stamp, value: Text }
+
+// A satellite told a logger the time.
+pub data Fix { at: Stamp, time: Moment }
+
+// A logger heard a neighbor's beacon, which carried the neighbor's stamp.
+pub data Encounter { heard: Stamp, sent: Stamp }
+
+pub type Note = fix(Fix) | encounter(Encounter)
+pub type Record = reading(Reading) | note(Note)
+
+// A clock that may be slow by a million parts per million may have stopped, and bounds nothing.
+pub type DriftPpm = Int where 0 <= it < 1_000_000
+
+pub data Limits {
+  drift_ppm: DriftPpm,  // how far a clock's rate may be from the true one, at any moment
+  delay_ms: u32,        // how long a beacon may take to be heard
+  fix_error_ms: u32,    // how far a fix may be from the true time
+}
