@@ -1,0 +1,149 @@
+// A chain is an argument about time. Each link says how much later its end can be than its start,
+// so a chain's links add up to a bound on its two ends. Times here are exact microseconds.
+import ./logbook { CitedNote }
+import ./records { Counter, Limits, Note, Run, Stamp }
+import ./truth { History, all_hold, holds, is_true, is_within_drift, shows, tick_time, time_of }
+
+// The start of 1970, or the instant when a run's counter reached a value.
+pub type Point = epoch | tick(Stamp)
+
+pub data BootOrder { later: Stamp, earlier: Stamp }
+  where later.run.logger == earlier.run.logger and later.run.boot > earlier.run.boot
+
+pub type Link =
+  | clock(run: Run, from: Counter, to: Counter)  // It names one run, so it can't span a reboot.
+  | forward(CitedNote)  // from the epoch to a fix, or from a beacon's sender to its listener
+  | backward(CitedNote)  // the other way
+  | reboot(BootOrder)  // from a later boot back to an earlier one
+
+pub fn Link.ends(self) -> (Point, Point) {
+  match self {
+    :clock(run, from, to) => (:tick(run.at(from)), :tick(run.at(to)))
+    :forward(cited) => (source(cited.note), target(cited.note))
+    :backward(cited) => (target(cited.note), source(cited.note))
+    :reboot(order) => (:tick(order.later), :tick(order.earlier))
+  }
+}
+
+pub fn Link.start(self) -> Point { @ends().0 }
+pub fn Link.end(self) -> Point { @ends().1 }
+
+fn source(note: Note) -> Point {
+  match note {
+    :fix(_) => :epoch
+    :encounter(encounter) => :tick(encounter.sent)
+  }
+}
+
+fn target(note: Note) -> Point {
+  match note {
+    :fix(fix) => :tick(fix.at)
+    :encounter(encounter) => :tick(encounter.heard)
+  }
+}
+
+pub const micros_per_second = 1_000_000
+const million = 1_000_000
+
+// How long one count of a clock can really take, rounded outward.
+pub fn shortest_tick(limits: Limits) -> Int {
+  claim 0 < result <= 1_000_000 and result * (1_000_000 + limits.drift_ppm) <= 1_000_000_000_000
+
+  micros_per_second * million / (million + limits.drift_ppm)
+}
+
+pub fn longest_tick(limits: Limits) -> Int {
+  claim 0 < result <= 1_000_000_000_000 <= result * (1_000_000 - limits.drift_ppm)
+
+  (micros_per_second * million).ceil_div(million - limits.drift_ppm)
+}
+
+// An event comes at most one tick after its counter changes.
+proof fn event_follows_tick(limits: Limits, stamp: Stamp) {
+  claim every history: History, time: Int {
+    if shows(history, limits, stamp, time) {
+      0 <= time - tick_time(history, stamp) <= longest_tick(limits)
+    }
+  }
+}
+
+// The most time that passes while a clock advances by `ticks`. Both are negative going backward.
+pub fn most_elapsed(ticks: Int, limits: Limits) -> i128 {
+  i128(ticks) * if ticks >= 0 { longest_tick(limits) } else { shortest_tick(limits) }
+}
+
+fn clock_bound(run: Run, from: Counter, to: Counter, limits: Limits) -> i128 {
+  claim every history: History {
+    if holds(history, limits, :clock(run, from, to)) {
+      tick_time(history, run.at(to)) - tick_time(history, run.at(from)) <= result
+    }
+  }
+
+  most_elapsed(Int(to) - Int(from), limits)
+}
+
+data Gap { least: i128, most: i128 }
+
+// How long after a note's source its target comes.
+fn gap(note: Note, limits: Limits) -> Gap {
+  claim every history: History {
+    if is_true(history, limits, note) {
+      result.least <= time_of(history, target(note)) - time_of(history, source(note)) <= result.most
+    }
+  }
+
+  tick = i128(longest_tick(limits))
+  match note {
+    :fix(fix) => {
+      proof event_follows_tick(limits, fix.at)
+      time = i128(fix.time.micros())
+      error = i128(limits.fix_error_ms) * 1000
+      Gap { least: time - error - tick, most: time + error }
+    }
+    :encounter(encounter) => {
+      proof event_follows_tick(limits, encounter.sent)
+      proof event_follows_tick(limits, encounter.heard)
+      Gap { least: -tick, most: tick + i128(limits.delay_ms) * 1000 }
+    }
+  }
+}
+
+// The most by which the link's end can follow its start.
+pub fn Link.bound(self, limits: Limits) -> i128 {
+  claim every history: History {
+    if holds(history, limits, self) {
+      time_of(history, @end()) - time_of(history, @start()) <= result
+    }
+  }
+
+  match self {
+    :clock(run, from, to) => clock_bound(run, from, to, limits)
+    :forward(cited) => gap(cited.note, limits).most
+    :backward(cited) => -gap(cited.note, limits).least
+    :reboot(_) => 0
+  }
+}
+
+// The most by which `end` can follow `start`, or none unless the links lead from one to the other.
+pub fn total_bound(links: [Link], start: Point, end: Point, limits: Limits) -> i128? {
+  claim every history: History {
+    if result is some(most) and all_hold(history, limits, links) {
+      time_of(history, end) - time_of(history, start) <= most
+    }
+  }
+
+  var reached = start, total = i128(0)
+  for link in links {
+    invariant every history: History {
+      if all_hold(history, limits, links) {
+        time_of(history, reached) - time_of(history, start) <= total
+      }
+    }
+
+    if link.start() != reached { return none }
+    total += link.bound(limits)
+    reached = link.end()
+  }
+
+  if reached == end { total } else { none }
+}
