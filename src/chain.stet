@@ -59,7 +59,7 @@ pub fn longest_tick(limits: Limits) -> Int {
 }
 
 // An event comes at most one tick after its counter changes.
-proof fn event_follows_tick(limits: Limits, stamp: Stamp) {
+pub proof fn event_follows_tick(limits: Limits, stamp: Stamp) {
   claim every history: History, time: Int {
     if shows(history, limits, stamp, time) {
       0 <= time - tick_time(history, stamp) <= longest_tick(limits)

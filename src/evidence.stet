@@ -1,0 +1,64 @@
+// The two things that chains can show: a date range and a contradiction. A search proposes the
+// chains, but only this module can make either, and it works their numbers out afresh.
+import ./chain { Link, event_follows_tick, longest_tick, micros_per_second, total_bound }
+import ./records { Limits, Run, Stamp }
+import ./truth { History, all_hold, shows }
+
+pub type DateRange {
+  pub readonly at: Stamp,
+  pub readonly limits: Limits,
+  pub readonly earliest: i128,  // seconds since 1970
+  pub readonly latest: i128,
+  pub readonly earliest_chain: List<Link>,  // from the stamp to the epoch
+  pub readonly latest_chain: List<Link>,    // from the epoch to the stamp
+}
+  // If the chains' notes are true and their clocks keep the limit, whatever happened at the stamp
+  // happened inside the range.
+  claim every history: History, time: Int {
+    if shows(history, @limits, @at, time)
+        and all_hold(history, @limits, @earliest_chain)
+        and all_hold(history, @limits, @latest_chain) {
+      @earliest * 1_000_000 <= time <= @latest * 1_000_000
+    }
+  }
+
+  // No date is invented: both ends come from a satellite.
+  claim @latest_chain.first() is some(:forward(cited)) and cited.note is :fix(_)
+  claim @earliest_chain.last() is some(:backward(cited)) and cited.note is :fix(_)
+
+// Returns none unless the chains lead from the stamp to the epoch and back.
+pub fn DateRange.of(
+  at: Stamp,
+  take earliest_chain: List<Link>,
+  take latest_chain: List<Link>,
+  limits: Limits,
+) -> DateRange? {
+  claim if result is some(range) { range.at == at and range.limits == limits }
+
+  earliest_tick = -(try total_bound(earliest_chain, :tick(at), :epoch, limits))
+  latest_tick = try total_bound(latest_chain, :epoch, :tick(at), limits)
+  proof event_follows_tick(limits, at)
+  earliest = earliest_tick.floor_div(micros_per_second)
+  latest = (latest_tick + longest_tick(limits) + micros_per_second - 1).floor_div(micros_per_second)
+  DateRange { at, limits, earliest, latest, earliest_chain, latest_chain }
+}
+
+// A chain that leads back to its start, and has that instant come before itself.
+pub type Contradiction {
+  pub readonly limits: Limits,
+  pub readonly links: List<Link>,
+  pub readonly excess_micros: i128,  // by how much, after allowing for every limit
+}
+  // It's no false alarm: however things really went, one of these notes or clocks is wrong.
+  claim every history: History { not all_hold(history, @limits, @links) }
+
+pub fn Contradiction.of(take links: List<Link>, limits: Limits) -> Contradiction? {
+  start = (try links.first()).start()
+  total = try total_bound(links, start, start, limits)
+  if total >= 0 { return none }
+  Contradiction { limits, links, excess_micros: -total }
+}
+
+pub fn Contradiction.runs(self) -> Set<Run> {
+  Set.of(@links.filter_map(link => if link.start() is :tick(stamp) { stamp.run } else { none }))
+}
