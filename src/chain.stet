@@ -147,3 +147,11 @@ pub fn total_bound(links: [Link], start: Point, end: Point, limits: Limits) -> i
 
   if reached == end { total } else { none }
 }
+
+// The lines of the log that these links rest on, in order.
+pub fn cited_lines(links: [Link]) -> List<Int> {
+  links.filter_map(link => match link {
+    :forward(cited) | :backward(cited) => cited.line
+    :clock(_, _, _) | :reboot(_) => none
+  })
+}

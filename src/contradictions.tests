@@ -1,0 +1,56 @@
+import ./chain { cited_lines }
+import ./logbook
+
+// The lines that each contradiction cites. The first note is on line 2.
+fn contradicting(notes: [Str]) -> List<List<Int>> {
+  log = logbook.parse("limits drift_ppm=100 delay_ms=0 fix_error_ms=0\n{notes.join("\n")}")
+  var graph = Graph.of(log)
+  remove_all(edit graph).map(found => cited_lines(found.links).sorted()).sorted()
+}
+
+expect contradicting([]) == []
+
+test "a clock may drift up to its limit and no further" {
+  // In a day, 100 ppm is 8.64 seconds, and a tick explains one more.
+  first = "fix 1/1@0 2027-01-01T00:00:00Z"
+  expect contradicting([first, "fix 1/1@{each(86_391, 86_409)} 2027-01-02T00:00:00Z"]) == []
+  expect contradicting([first, "fix 1/1@{each(86_390, 86_410)} 2027-01-02T00:00:00Z"]) == [[2, 3]]
+}
+
+test "fixes contradict each other through an encounter" {
+  expect contradicting([
+    "fix 1/1@0 2027-01-01T00:00:00Z",
+    "encounter 3/1@5 heard 1/1@50",
+    "encounter 2/1@0 heard 1/1@100",
+    "fix 2/1@0 2027-01-01T01:00:00Z",
+  ]) == [[2, 4, 5]]
+}
+
+test "encounters contradict each other with no fix at all" {
+  expect contradicting([
+    "encounter 1/1@10 heard 2/1@10",
+    "encounter 2/1@20 heard 3/1@20",
+    "encounter 3/1@30 heard 1/1@{each(0, 90)}",
+  ]) == [[2, 3, 4]]
+}
+
+test "a boot number that was used twice shows as a contradiction" {
+  expect contradicting(["encounter 1/1@500 heard 2/1@400", "encounter 1/1@900 heard 2/1@3"])
+    == [[2, 3]]
+  expect contradicting(["encounter 1/1@500 heard 2/1@400", "encounter 1/1@900 heard 2/2@3"]) == []
+}
+
+test "a boot can't begin before the one before it has ended" {
+  first = "fix 1/1@7200 2027-01-01T02:00:00Z"
+  expect contradicting([first, "fix 1/5@3600 2027-01-01T03:00:00Z"]) == []
+  expect contradicting([first, "fix 1/5@3600 2027-01-01T02:30:00Z"]) == [[2, 3]]
+}
+
+test "boots are still compared when one between them is set aside" {
+  expect contradicting([
+    "fix 1/1@0 2027-03-01T00:00:00Z",
+    "fix 1/2@0 2027-02-01T00:00:00Z",
+    "fix 1/2@0 2027-02-02T00:00:00Z",
+    "fix 1/3@0 2027-01-01T00:00:00Z",
+  ]) == [[2, 5], [3, 4]]
+}

@@ -1,0 +1,100 @@
+// A log as a graph, whose nodes are its stamps and the epoch. Notes are edges between nodes. The
+// edges that a clock makes aren't stored, since a run's stamps lie side by side.
+import ./chain { BootOrder, Link, Point }
+import ./logbook { Logbook }
+import ./records { Limits, Run, Stamp }
+
+// A position in the graph's stamps. The epoch comes after them all.
+pub type Node = Int
+
+// A run's nodes. The first is its boot, at counter 0.
+pub data Track { run: Run, first: Node, last: Node }
+
+pub data Edge { from: Node, to: Node, bound: i128, link: Link }
+
+pub type Graph {
+  pub readonly limits: Limits,
+  pub readonly stamps: List<Stamp>,  // sorted, with no repeats
+  pub readonly tracks: List<Track>,
+  pub readonly note_edges: List<Edge> = [],
+}
+
+pub fn Graph.of(log: Logbook) -> Graph {
+  stamps = sorted_stamps(log)
+  var graph = Graph { limits: log.limits, tracks: tracks_of(stamps), stamps }
+  for cited in log.notes {
+    for link in [Link.forward(cited), Link.backward(cited)] {
+      graph.note_edges.push(graph.edge(link))
+    }
+  }
+
+  graph
+}
+
+fn sorted_stamps(log: Logbook) -> List<Stamp> {
+  var stamps = log.readings.map(reading => reading.at)
+  for cited in log.notes {
+    match cited.note {
+      :fix(fix) => stamps.push(fix.at)
+      :encounter(encounter) => stamps.extend([encounter.heard, encounter.sent])
+    }
+  }
+
+  for run in Set.of(stamps.map(stamp => stamp.run)) { stamps.push(run.at(0)) }
+  stamps.sort()
+  stamps.dedup()
+  stamps
+}
+
+fn tracks_of(stamps: [Stamp]) -> List<Track> {
+  var tracks = List<Track>()
+  for node, stamp in stamps {
+    if edit tracks.last() is some(track) and track.run == stamp.run {
+      track.last = node
+    } else {
+      tracks.push(Track { run: stamp.run, first: node, last: node })
+    }
+  }
+
+  tracks
+}
+
+pub fn Graph.epoch(self) -> Node { @stamps.size }
+
+pub fn Graph.node_count(self) -> Int { @stamps.size + 1 }
+
+// The point has to be the epoch, a stamp in the log, or the boot of one of its runs.
+pub fn Graph.node(self, point: Point) -> Node {
+  :tick(stamp) = point else return @epoch()
+  node = @stamps.partition_point(other => other < stamp)
+  if @stamps.get(node) != stamp { panic("the stamp isn't in the log") }
+  node
+}
+
+fn Graph.edge(self, link: Link) -> Edge {
+  Edge { from: @node(link.start()), to: @node(link.end()), bound: link.bound(@limits), link }
+}
+
+// These say that each run began after the last stamp of its logger's previous run.
+pub fn Graph.reboot_edges(self) -> List<Edge> {
+  var edges = List<Edge>()
+  for index in 1..@tracks.size {
+    earlier = @stamps[@tracks[index - 1].last]
+    later = @stamps[@tracks[index].first]
+    if earlier.run.logger == later.run.logger {
+      edges.push(@edge(:reboot(BootOrder { later, earlier })))
+    }
+  }
+
+  edges
+}
+
+// Cuts these runs off, so that no chain passes through them. Nodes keep their numbers.
+pub fn Graph.set_aside(edit self, runs: Set<Run>) {
+  @tracks.retain(track => not runs.has(track.run))
+  @note_edges.retain(
+    edge => not is_in(edge.link.start(), runs) and not is_in(edge.link.end(), runs)
+  )
+}
+
+fn is_in(point: Point, runs: Set<Run>) -> Bool { point is :tick(stamp) and runs.has(stamp.run) }

@@ -1,0 +1,102 @@
+// Finds the tightest chains as shortest paths, by Bellman-Ford. A round carries bounds along the
+// whole of each run, so the number of rounds depends on a chain's notes and not on its stamps.
+import ./chain { Link, most_elapsed }
+import ./graph { Edge, Graph, Node }
+
+// Chains from the epoch give latest times, and chains to it give earliest ones.
+pub type Direction = from_epoch | to_epoch
+
+// This is far above any chain's bound. It's treated as an ordinary distance, so that the search
+// also finds contradictions among runs that no fix reaches.
+const unbounded = i128(1) << 120
+
+pub type Search {
+  direction: Direction,
+  edges: List<Edge>,  // turned to lead away from the epoch
+  distances: List<i128>,
+  entered_by: List<Int?>,  // for each node, the edge by which its best path enters its run
+}
+
+pub fn Search.new(graph: Graph, take edges: List<Edge>, direction: Direction) -> Search {
+  if direction is :to_epoch {
+    for edit edge in edges { swap(edit edge.from, edit edge.to) }
+  }
+
+  var distances = List.filled(graph.node_count(), unbounded)
+  distances[graph.epoch()] = 0
+  Search { direction, edges, distances, entered_by: List.filled(graph.node_count(), none) }
+}
+
+// Does one round. Returns false once every path is as short as it can be, which never happens if
+// the graph has a negative cycle.
+pub fn Search.improve(edit self, graph: Graph) -> Bool {
+  for track in graph.tracks {
+    for node in track.first..track.last { @follow_clock(graph, node, node + 1) }
+    for node in reverse track.first..track.last { @follow_clock(graph, node + 1, node) }
+  }
+
+  var has_improved = false
+  for index, edge in @edges {
+    distance = @distances[edge.from] + edge.bound
+    if distance < @distances[edge.to] {
+      @distances[edge.to] = distance
+      @entered_by[edge.to] = index
+      has_improved = true
+    }
+  }
+
+  has_improved
+}
+
+fn Search.follow_clock(edit self, graph: Graph, from: Node, to: Node) {
+  ticks = Int(graph.stamps[to].counter) - Int(graph.stamps[from].counter)
+  bound = most_elapsed(if @direction is :from_epoch { ticks } else { -ticks }, graph.limits)
+  if @distances[from] + bound < @distances[to] {
+    @distances[to] = @distances[from] + bound
+    @entered_by[to] = @entered_by[from]
+  }
+}
+
+// The negative cycles that the best paths have closed so far.
+pub fn Search.cycles(self, graph: Graph) -> List<List<Link>> {
+  var cycles = List<List<Link>>()
+  var reached_from: List<Node?> = List.filled(graph.node_count(), none)
+
+  // The epoch goes first, so that a cycle through it is told from fix to fix.
+  for start in reverse 0..graph.node_count() {
+    var node = start
+    while reached_from[node] is none and @entered_by[node] is some(index) {
+      reached_from[node] = start
+      node = @edges[index].from
+    }
+
+    if reached_from[node] == start {
+      cycles.push(@chain(graph, node, node) else panic("a cycle leads back to its start"))
+    }
+  }
+
+  cycles
+}
+
+// Traces a node's best path back to `origin`, or returns none if it doesn't come from there.
+pub fn Search.chain(self, graph: Graph, origin: Node, destination: Node) -> List<Link>? {
+  var links = List<Link>(), node = destination
+  loop {
+    edge = @edges[try @entered_by[node]]
+    if edge.to != node {
+      entry = graph.stamps[edge.to]
+      counter = graph.stamps[node].counter
+      links.push(match @direction {
+        :from_epoch => :clock(entry.run, entry.counter, counter)
+        :to_epoch => :clock(entry.run, counter, entry.counter)
+      })
+    }
+
+    links.push(edge.link)
+    node = edge.from
+    if node == origin { break }
+  }
+
+  if @direction is :from_epoch { links.reverse() }
+  links
+}
