@@ -1,0 +1,54 @@
+// Works out what a log says about the time of each of its stamps.
+import ./contradictions
+import ./evidence { Contradiction, DateRange }
+import ./graph { Graph }
+import ./logbook { Logbook }
+import ./records { Run, Stamp }
+import ./search { Direction, Search }
+
+pub type Verdict =
+  | dated(DateRange)
+  | unanchored                 // No chain reaches a fix, or none that avoids contradicted runs.
+  | contradicted(number: Int)  // The run is on that contradiction's chain. They count from 1.
+
+pub type Dating {
+  pub readonly runs: List<Run>,  // all that the log names, in order
+  pub readonly contradictions: List<Contradiction>,
+  contradiction_numbers: Map<Run, Int>,
+  graph: Graph,
+  earliest: Search,
+  latest: Search,
+}
+
+pub fn Dating.of(log: Logbook) -> Dating {
+  var graph = Graph.of(log)
+  runs = graph.tracks.map(track => track.run)
+  found = contradictions.remove_all(edit graph)
+  var contradiction_numbers = Map<Run, Int>()
+  for index, contradiction in found {
+    for run in contradiction.runs() { contradiction_numbers[run] = index + 1 }
+  }
+
+  earliest = tightest_chains(graph, :to_epoch)
+  latest = tightest_chains(graph, :from_epoch)
+  Dating { runs, contradictions: found, contradiction_numbers, graph, earliest, latest }
+}
+
+// The reboot edges are left out, so that no date passes from one boot to the next.
+fn tightest_chains(graph: Graph, direction: Direction) -> Search {
+  var search = Search(graph, graph.note_edges, direction)
+  while search.improve(graph) {}
+  search
+}
+
+// The stamp has to be in the log, or be counter 0 of one of its runs.
+pub fn Dating.verdict(self, at: Stamp) -> Verdict {
+  claim if result is :dated(range) { range.at == at }
+
+  if @contradiction_numbers.get(at.run) is some(number) { return :contradicted(number) }
+  node = @graph.node(:tick(at))
+  earliest_chain = @earliest.chain(@graph, @graph.epoch(), node) else return :unanchored
+  latest_chain = @latest.chain(@graph, @graph.epoch(), node) else panic("notes lead both ways")
+  range = DateRange.of(at, earliest_chain, latest_chain, @graph.limits)
+  :dated(range else panic("a path's links join up"))
+}
