@@ -2,14 +2,17 @@
 import cli
 import io
 import system
+import ./dating { Dating }
 import ./logbook { Logbook }
+import ./report
 
 // Dates the readings of loggers whose clocks restart at every boot.
 type Command =
-  | date(log: cli.FileOrDash)  // read a station's log
+  | date(log: cli.FileOrDash)  // give each reading in a station's log a date range
 
 Command is cli.Cli
 
+const exit_contradicted = 1
 const exit_failed = 2
 
 fn read_logbook(file: cli.FileOrDash) -> Logbook {
@@ -25,8 +28,9 @@ NotText is Shown {
 
 fn date(file: cli.FileOrDash) -> u8 {
   log = read_logbook(file)
-  Console.print("{log.readings.size} readings, {log.notes.size} notes")
-  0
+  dating = Dating.of(log)
+  io.with_stdout(add => report.write(log, dating, add))
+  if dating.contradictions.is_empty() { 0 } else { exit_contradicted }
 }
 
 fn run(command: Command) -> u8 {

@@ -1,7 +1,11 @@
 // These tests run the real main on a simulated machine.
 import server/scenarios { CommandResult, run_command }
 
-fn with_tool(scene: fn()) { scenarios.run(main, autostart: false, scene) }
+const ridge_log: Str = embed "../examples/ridge.log"
+
+fn with_tool(scene: fn()) {
+  scenarios.run(main, autostart: false, files: [("ridge.log", ridge_log)], scene)
+}
 
 fn refusal(message: Str) -> CommandResult {
   CommandResult { exit_code: 2, stderr: "hindsight: {message}\n" }
@@ -15,4 +19,57 @@ test "a log that can't be read is refused" with scenarios {
       input: "limits drift_ppm=1 delay_ms=0 fix_error_ms=0\nfix 1/1@0 noon",
     ) == refusal("line 2: expected a time such as 2027-01-01T06:00:00Z")
   })
+}
+
+const ridge_report: Str = embed "../examples/ridge.report"
+
+test "the report has ranges, chains, undated runs and contradictions" with scenarios {
+  with_tool(() => {
+    expect run_command("date ridge.log") == CommandResult { exit_code: 1, stdout: ridge_report }
+  })
+}
+
+// The clock is nearly as fast as it may be, so each fix is better for one end of the range.
+const two_fixes = """
+  limits drift_ppm=1000 delay_ms=0 fix_error_ms=0
+  fix 1/1@0 2027-01-01T00:00:00Z
+  reading 1/1@43240 7
+  fix 1/1@86480 2027-01-02T00:00:00Z
+  """
+
+test "each end of a range may have its own chain" with scenarios {
+  with_tool(() => {
+    outcome = run_command("date -", input: two_fixes)
+    expect outcome.exit_code == 0
+    expect outcome.stdout.lines().last()
+      == "  1/1@43240  7  2027-01-01T11:59:55Z to 2027-01-01T12:00:05Z  chains 2 and 4"
+  })
+}
+
+test "the largest counters and limits don't overflow" with scenarios {
+  log = """
+    limits drift_ppm=999999 delay_ms=4294967295 fix_error_ms=4294967295
+    fix 1/1@4294967295 9999-12-31T23:59:59Z
+    encounter 4294967295/4294967295@0 heard 1/1@0
+    reading 4294967295/4294967295@4294967295 7
+    """
+  with_tool(() => {
+    expect run_command("date -", input: log).stdout
+      .ends_with("before-year-0 to after-year-9999  chain 2>3\n")
+  })
+}
+
+test "a damaged log is refused, or has all of its readings reported" (
+  position: u16,
+  new_byte: u8?,
+) {
+  var bytes = copy ridge_log.bytes
+  index = Int(position) % bytes.size
+  if new_byte is some(byte) { bytes[index] = byte } else { bytes.truncate(index) }
+  log = logbook.parse(bytes.utf8() else return) catch logbook.BadLine(_) { return }
+  var output = List<u8>()
+  report.write(log, Dating.of(log), piece => output.extend(piece))
+  for reading in log.readings {
+    expect output.contains("\n  {reading.at}  {reading.value}  ")
+  }
 }

@@ -1,0 +1,90 @@
+// Puts what was found into words.
+import io
+import time
+import ./chain { Link, cited_lines, micros_per_second }
+import ./dating { Dating, Verdict }
+import ./evidence { Contradiction }
+import ./logbook { Logbook, format_note }
+
+// Writes a line at a time, since a season's report can be far larger than its log.
+pub fn write(log: Logbook, dating: Dating, add: fn([u8]) fails io.Error) {
+  undated = Set.of(dating.runs.filter(run => dating.verdict(run.at(0)) is not :dated(_)))
+  dated_readings = log.readings.count(reading => not undated.has(reading.at.run))
+  add("Readings dated: {dated_readings} of {log.readings.size}\n")
+  add("Runs dated: {dating.runs.size - undated.size} of {dating.runs.size}\n")
+  add("Contradictions: {dating.contradictions.size}\n")
+
+  for index, contradiction in dating.contradictions {
+    add("\n{describe_contradiction(index + 1, contradiction)}")
+  }
+
+  if not undated.is_empty() { add("\nRuns that can't be dated\n") }
+  for run in undated {
+    add("  {run}  {describe_verdict(dating.verdict(run.at(0)))}\n")
+  }
+
+  if undated.size < dating.runs.size { add("\nWhen each run began\n") }
+  for run in dating.runs {
+    if not undated.has(run) {
+      add("  {run}  {describe_verdict(dating.verdict(run.at(0)))}\n")
+    }
+  }
+
+  if not log.readings.is_empty() { add("\nReadings\n") }
+  for reading in log.readings {
+    add("  {reading.at}  {reading.value}  {describe_verdict(dating.verdict(reading.at))}\n")
+  }
+}
+
+pub fn describe_verdict(verdict: Verdict) -> Text {
+  match verdict {
+    :dated(range) => {
+      dates = "{format_date(range.earliest)} to {format_date(range.latest)}"
+      earliest = format_lines(range.earliest_chain.reversed())
+      latest = format_lines(range.latest_chain)
+      if earliest == latest {
+        "{dates}  chain {latest}"
+      } else {
+        "{dates}  chains {earliest} and {latest}"
+      }
+    }
+    :unanchored => "no date: no usable chain of notes reaches a satellite fix"
+    :contradicted(number) => "no date: its run is in contradiction {number}"
+  }
+}
+
+fn format_lines(links: [Link]) -> Text { cited_lines(links).map(line => "{line}").join(">") }
+
+pub fn describe_contradiction(number: Int, contradiction: Contradiction) -> Text {
+  excess = format_seconds(contradiction.excess_micros)
+  var text = "Contradiction {number}: these disagree by {excess} s more than the limits allow\n"
+  for link in contradiction.links { text.add("  {describe_link(link)}\n") }
+  text
+}
+
+pub fn describe_link(link: Link) -> Text {
+  match link {
+    :clock(run, from, to) => "the clock of {run} counted from {min(from, to)} to {max(from, to)}"
+    :forward(cited) | :backward(cited) => "line {cited.line}: {format_note(cited.note)}"
+    :reboot(order) => "{order.later.run} booted after {order.earlier}"
+  }
+}
+
+fn format_seconds(micros: i128) -> Text {
+  require micros >= 0
+
+  "{micros / micros_per_second}.{Int(micros % micros_per_second).zero_pad(6)}".without_trailing_zeros()
+}
+
+// A few runs with huge counters can take a bound beyond the years that a date can show.
+pub fn format_date(seconds: i128) -> Text {
+  if seconds * 1000 < time.min_millis { return "before-year-0" }
+  if seconds * 1000 > time.max_millis { return "after-year-9999" }
+  "{time.Timestamp.of(Moment.from_seconds(Int(seconds)))}"
+}
+
+expect format_seconds(10_000_000) == "10" and format_seconds(1) == "0.000001"
+expect format_date(253_402_300_799) == "9999-12-31T23:59:59Z"
+expect format_date(253_402_300_800) == "after-year-9999"
+expect format_date(-62_167_219_200) == "0000-01-01T00:00:00Z"
+expect format_date(-62_167_219_201) == "before-year-0"
