@@ -45,6 +45,9 @@ fn target(note: Note) -> Point {
 pub const micros_per_second = 1_000_000
 const million = 1_000_000
 
+pub fn seconds_rounded_down(micros: i128) -> i128 { micros.floor_div(micros_per_second) }
+pub fn seconds_rounded_up(micros: i128) -> i128 { -seconds_rounded_down(-micros) }
+
 // How long one count of a clock can really take, rounded outward.
 pub fn shortest_tick(limits: Limits) -> Int {
   claim 0 < result <= 1_000_000 and result * (1_000_000 + limits.drift_ppm) <= 1_000_000_000_000

@@ -41,8 +41,11 @@ fn tightest_chains(graph: Graph, direction: Direction) -> Search {
   search
 }
 
-// The stamp has to be in the log, or be counter 0 of one of its runs.
+// Whether the stamp is in the log, or is counter 0 of one of its runs.
+pub fn Dating.knows(self, at: Stamp) -> Bool { @graph.find(at) is not none }
+
 pub fn Dating.verdict(self, at: Stamp) -> Verdict {
+  require @knows(at)
   claim if result is :dated(range) { range.at == at }
 
   if @contradiction_numbers.get(at.run) is some(number) { return :contradicted(number) }

@@ -1,6 +1,8 @@
 // The two things that chains can show: a date range and a contradiction. A search proposes the
 // chains, but only this module can make either, and it works their numbers out afresh.
-import ./chain { Link, event_follows_tick, longest_tick, micros_per_second, total_bound }
+import ./chain {
+  Link, event_follows_tick, longest_tick, seconds_rounded_down, seconds_rounded_up, total_bound,
+}
 import ./records { Limits, Run, Stamp }
 import ./truth { History, all_hold, shows }
 
@@ -38,8 +40,8 @@ pub fn DateRange.of(
   earliest_tick = -(try total_bound(earliest_chain, :tick(at), :epoch, limits))
   latest_tick = try total_bound(latest_chain, :epoch, :tick(at), limits)
   proof event_follows_tick(limits, at)
-  earliest = earliest_tick.floor_div(micros_per_second)
-  latest = (latest_tick + longest_tick(limits) + micros_per_second - 1).floor_div(micros_per_second)
+  earliest = seconds_rounded_down(earliest_tick)
+  latest = seconds_rounded_up(latest_tick + longest_tick(limits))
   DateRange { at, limits, earliest, latest, earliest_chain, latest_chain }
 }
 

@@ -63,12 +63,15 @@ pub fn Graph.epoch(self) -> Node { @stamps.size }
 
 pub fn Graph.node_count(self) -> Int { @stamps.size + 1 }
 
-// The point has to be the epoch, a stamp in the log, or the boot of one of its runs.
+// There's a node for each stamp in the log, and for the boot of each of its runs.
+pub fn Graph.find(self, stamp: Stamp) -> Node? {
+  node = @stamps.partition_point(other => other < stamp)
+  if @stamps.get(node) == stamp { node } else { none }
+}
+
 pub fn Graph.node(self, point: Point) -> Node {
   :tick(stamp) = point else return @epoch()
-  node = @stamps.partition_point(other => other < stamp)
-  if @stamps.get(node) != stamp { panic("the stamp isn't in the log") }
-  node
+  @find(stamp) else panic("the stamp is in the log")
 }
 
 fn Graph.edge(self, link: Link) -> Edge {

@@ -3,39 +3,61 @@ import cli
 import io
 import system
 import ./dating { Dating }
+import ./explanation
 import ./logbook { Logbook }
+import ./records { Stamp }
 import ./report
 
 // Dates the readings of loggers whose clocks restart at every boot.
 type Command =
-  | date(log: cli.FileOrDash)  // give each reading in a station's log a date range
+  | date(log: cli.FileOrDash)                  // give each reading in a station's log a date range
+  | explain(log: cli.FileOrDash, stamp: Text)  // spell out the chains of a stamp, such as 3/1@0
 
 Command is cli.Cli
 
 const exit_contradicted = 1
 const exit_failed = 2
 
-fn read_logbook(file: cli.FileOrDash) -> Logbook {
-  bytes = io.reader_or_stdin(file.path()).read_all()
-  logbook.parse(bytes.utf8() else fail NotText {})
+type Refusal = not_text | not_a_stamp | unknown_stamp(Stamp)
+
+Refusal is Shown {
+  fn text(self) -> Text {
+    match self {
+      :not_text => "the log isn't UTF-8 text"
+      :not_a_stamp => logbook.Problem.bad_stamp.message
+      :unknown_stamp(stamp) => "the log has nothing at {stamp}"
+    }
+  }
 }
 
-type NotText {}
+fn exit_code(dating: Dating) -> u8 {
+  if dating.contradictions.is_empty() { 0 } else { exit_contradicted }
+}
 
-NotText is Shown {
-  fn text(self) -> Text { "the log isn't UTF-8 text" }
+fn read_logbook(file: cli.FileOrDash) -> Logbook {
+  bytes = io.reader_or_stdin(file.path()).read_all()
+  logbook.parse(bytes.utf8() else fail Refusal.not_text)
 }
 
 fn date(file: cli.FileOrDash) -> u8 {
   log = read_logbook(file)
   dating = Dating.of(log)
   io.with_stdout(add => report.write(log, dating, add))
-  if dating.contradictions.is_empty() { 0 } else { exit_contradicted }
+  exit_code(dating)
+}
+
+fn explain(file: cli.FileOrDash, stamp: Str) -> u8 {
+  at = Stamp.parse(stamp) else fail Refusal.not_a_stamp
+  dating = Dating.of(read_logbook(file))
+  if not dating.knows(at) { fail Refusal.unknown_stamp(at) }
+  io.with_stdout(add => add(explanation.explain(dating, at)))
+  exit_code(dating)
 }
 
 fn run(command: Command) -> u8 {
   match command {
     :date(file) => date(file)
+    :explain(file, stamp) => explain(file, stamp)
   }
 }
 

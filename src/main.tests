@@ -73,3 +73,34 @@ test "a damaged log is refused, or has all of its readings reported" (
     expect output.contains("\n  {reading.at}  {reading.value}  ")
   }
 }
+
+test "explain walks from a fix to the stamp" with scenarios {
+  expected = """
+    1/1@43240  2027-01-01T11:59:55Z to 2027-01-01T12:00:05Z  chains 2 and 4
+
+    The earliest that each counter was reached
+      2026-12-31T23:59:58Z  1/1@0           line 2: fix 1/1@0 2027-01-01T00:00:00.000Z
+      2027-01-01T11:59:55Z  1/1@43240       the clock of 1/1 counted from 0 to 43240
+
+    The latest that each counter was reached
+      2027-01-02T00:00:00Z  1/1@86480       line 4: fix 1/1@86480 2027-01-02T00:00:00.000Z
+      2027-01-01T12:00:04Z  1/1@43240       the clock of 1/1 counted from 43240 to 86480
+
+    The range ends one tick later, since the counter showed 43240 for that long.
+
+    """
+  with_tool(() => {
+    expect run_command("explain - 1/1@43240", input: two_fixes)
+      == CommandResult { stdout: expected }
+  })
+}
+
+test "explain says why a stamp has no date" with scenarios {
+  with_tool(() => {
+    expect run_command("explain ridge.log 3/2@0").stdout
+      == "3/2@0  no date: no usable chain of notes reaches a satellite fix\n"
+    expect run_command("explain ridge.log 5/1@0").stdout.contains("line 8: encounter 5/1@40")
+    expect run_command("explain ridge.log 3/3@0") == refusal("the log has nothing at 3/3@0")
+    expect run_command("explain ridge.log 3") == refusal(logbook.Problem.bad_stamp.message)
+  })
+}

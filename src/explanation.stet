@@ -1,0 +1,43 @@
+// Spells out one stamp's chains, so that a reader can check its range by hand.
+import ./chain { Link, Point, seconds_rounded_down, seconds_rounded_up }
+import ./dating { Dating }
+import ./records { Limits, Stamp }
+import ./report { describe_contradiction, describe_link, describe_verdict, format_date }
+
+pub fn explain(dating: Dating, at: Stamp) -> Text {
+  verdict = dating.verdict(at)
+  details = match verdict {
+    :dated(range) => explain_earliest(range.earliest_chain, range.limits)
+      + explain_latest(range.latest_chain, range.limits)
+      + "\nThe range ends one tick later, since the counter showed {at.counter} for that long.\n"
+    :unanchored => ""
+    :contradicted(number) => "\n{describe_contradiction(number, dating.contradictions[number - 1])}"
+  }
+
+  "{at}  {describe_verdict(verdict)}\n{details}"
+}
+
+fn explain_earliest(links: [Link], limits: Limits) -> Text {
+  var text = "\nThe earliest that each counter was reached\n", micros = i128(0)
+  for link in links.reversed() {
+    micros -= link.bound(limits)
+    text.add(step(seconds_rounded_down(micros), link.start(), link))
+  }
+
+  text
+}
+
+fn explain_latest(links: [Link], limits: Limits) -> Text {
+  var text = "\nThe latest that each counter was reached\n", micros = i128(0)
+  for link in links {
+    micros += link.bound(limits)
+    text.add(step(seconds_rounded_up(micros), link.end(), link))
+  }
+
+  text
+}
+
+fn step(seconds: i128, point: Point, link: Link) -> Text {
+  :tick(stamp) = point else panic("a range's chain has the epoch only at one end")
+  "  {format_date(seconds)}  {"{stamp}".pad_end(14)}  {describe_link(link)}\n"
+}
