@@ -4,13 +4,15 @@ import io
 import system
 import ./dating { Dating }
 import ./explanation
+import ./forest { Plan }
 import ./logbook { Logbook }
 import ./records { Stamp }
 import ./report
 
 // Dates the readings of loggers whose clocks restart at every boot.
 type Command =
-  | date(log: cli.FileOrDash)                  // give each reading in a station's log a date range
+  | simulate(Plan)  // run a season in a simulated forest, and print the station's log
+  | date(log: cli.FileOrDash)  // give each reading in a station's log a date range
   | explain(log: cli.FileOrDash, stamp: Text)  // spell out the chains of a stamp, such as 3/1@0
 
 Command is cli.Cli
@@ -39,6 +41,12 @@ fn read_logbook(file: cli.FileOrDash) -> Logbook {
   logbook.parse(bytes.utf8() else fail Refusal.not_text)
 }
 
+fn simulate(plan: Plan) -> u8 {
+  season = forest.simulate(plan)
+  io.with_stdout(add => add(logbook.format(season.limits, season.collected)))
+  0
+}
+
 fn date(file: cli.FileOrDash) -> u8 {
   log = read_logbook(file)
   dating = Dating.of(log)
@@ -56,6 +64,7 @@ fn explain(file: cli.FileOrDash, stamp: Str) -> u8 {
 
 fn run(command: Command) -> u8 {
   match command {
+    :simulate(plan) => simulate(plan)
     :date(file) => date(file)
     :explain(file, stamp) => explain(file, stamp)
   }
