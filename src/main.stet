@@ -8,16 +8,18 @@ import ./forest { Plan }
 import ./logbook { Logbook }
 import ./records { Stamp }
 import ./report
+import ./trial { Score }
 
 // Dates the readings of loggers whose clocks restart at every boot.
 type Command =
   | simulate(Plan)  // run a season in a simulated forest, and print the station's log
   | date(log: cli.FileOrDash)  // give each reading in a station's log a date range
   | explain(log: cli.FileOrDash, stamp: Text)  // spell out the chains of a stamp, such as 3/1@0
+  | trial(Plan)  // simulate, date, and compare with the true times
 
 Command is cli.Cli
 
-const exit_contradicted = 1
+const exit_inconsistent = 1
 const exit_failed = 2
 
 type Refusal = not_text | not_a_stamp | unknown_stamp(Stamp)
@@ -33,7 +35,7 @@ Refusal is Shown {
 }
 
 fn exit_code(dating: Dating) -> u8 {
-  if dating.contradictions.is_empty() { 0 } else { exit_contradicted }
+  if dating.contradictions.is_empty() { 0 } else { exit_inconsistent }
 }
 
 fn read_logbook(file: cli.FileOrDash) -> Logbook {
@@ -62,11 +64,18 @@ fn explain(file: cli.FileOrDash, stamp: Str) -> u8 {
   exit_code(dating)
 }
 
+fn run_trial(plan: Plan) -> u8 {
+  score = Score.of(forest.simulate(plan))
+  io.with_stdout(add => add(score.report()))
+  if score.is_clean() { 0 } else { exit_inconsistent }
+}
+
 fn run(command: Command) -> u8 {
   match command {
     :simulate(plan) => simulate(plan)
     :date(file) => date(file)
     :explain(file, stamp) => explain(file, stamp)
+    :trial(plan) => run_trial(plan)
   }
 }
 

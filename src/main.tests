@@ -104,3 +104,14 @@ test "explain says why a stamp has no date" with scenarios {
     expect run_command("explain ridge.log 3") == refusal(logbook.Problem.bad_stamp.message)
   })
 }
+
+test "a simulated season can be dated, or tried against the truth" with scenarios {
+  with_tool(() => {
+    options = "--loggers 3 --days 5 --fix-hours 24"
+    expect run_command("date -", input: run_command("simulate {options}").stdout).exit_code == 0
+    outcome = run_command("trial {options}")
+    expect outcome.exit_code == 0 and outcome.stdout.contains("outside the range: 0\n")
+    expect run_command("trial {options} --bad-clocks 1").exit_code == 1
+    expect run_command("trial {options} --bad-clocks 4").exit_code == 2
+  })
+}

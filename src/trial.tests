@@ -1,0 +1,46 @@
+import ./forest { Plan, simulate }
+import ./records { DriftPpm }
+
+const small = Plan { loggers: 5, days: 6, fix_hours: 24, run_hours: 20 }
+
+test "with clocks inside any limit, every range holds its true time" (
+  seed: u64,
+  drift_ppm: DriftPpm,
+) {
+  expect Score.of(simulate(Plan { ..small, seed, drift_ppm })).is_clean()
+}
+
+test "over months, nearly every reading is dated, most of them to a couple of minutes" {
+  score = Score.of(simulate(Plan { seed: each(1, 2, 3) }))
+  expect score.is_clean() and score.unanchored > 0
+  expect score.widths.size * 100 > score.taken * 98
+  expect score.widths[score.widths.size / 2] < 120
+}
+
+test "with no satellite receiver, nothing is dated" {
+  score = Score.of(simulate(Plan { ..small, receivers: 0 }))
+  expect score.collected > 0 and score.unanchored == score.collected
+}
+
+test "bad clocks and false fixes are reported" {
+  plan = each(Plan { ..small, bad_clocks: 1 }, Plan { ..small, false_fixes: 50 })
+  score = Score.of(simulate(plan))
+  expect score.contradictions > 0 and score.contradicted > 0
+}
+
+test "one fix that's a day off is caught, and spoils no date" {
+  var season = simulate(Plan { seed: u64(each(1..=20)), loggers: 8, days: 20, fix_hours: 48 })
+  index = season.collected.find_last_where(record => record is :note(:fix(_))) else panic("no fix")
+  if edit season.collected[index] is :note(:fix(fix)) { fix.time += each(24h, -24h) }
+  score = Score.of(season)
+  expect score.contradictions == 1 and score.missed == 0
+  expect score.widths.size > score.contradicted
+}
+
+test "a true time outside its range is counted" {
+  var season = simulate(small)
+  shift = each(1h, -1h)
+  for _, edit true_time in season.true_times { true_time += shift }
+  score = Score.of(season)
+  expect score.missed > 0 and score.missed == score.widths.size
+}
