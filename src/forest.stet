@@ -5,7 +5,7 @@ import math { tau }
 import random { Rng }
 import ./crystal { Crystal, TickRange }
 import ./logger { Logger, wake_interval }
-import ./radio { Address, Packet }
+import ./radio { Address, Packet, Reply }
 import ./records { DriftPpm, Limits, LoggerId, Record, Stamp }
 import ./station { Station }
 
@@ -32,6 +32,7 @@ pub Plan is cli.Cli
 
 const season_start = Moment.from_seconds(1_798_761_600)  // the start of 2027
 const max_delay = 200ms
+const receipt_timeout = 500ms
 const max_fix_error = 100ms
 const max_outage = 36h
 const max_flicker = 30m
@@ -68,6 +69,7 @@ type Event =
   | wake(LoggerId, boot: u32)
   | station_wake
   | arrival(Address, Packet)
+  | receipt_due(LoggerId, batch_end: Size)
 
 data Scheduled { at: Moment, event: Event }
 
@@ -135,6 +137,10 @@ fn Forest.handle(edit self, event: Event) {
       @schedule(@now + 1s * wake_interval, :station_wake)
     }
     :arrival(address, packet) => @deliver(address, packet)
+    :receipt_due(id, batch_end) => {
+      if @sites[id - 1].crystal is none { return }
+      if @sites[id - 1].logger.retry(batch_end) is some(reply) { @send(reply) }
+    }
   }
 }
 
@@ -191,7 +197,14 @@ fn Forest.deliver(edit self, address: Address, packet: Packet) {
     }
   }
 
-  if answer is some(reply) { @transmit(reply.to, reply.packet) }
+  if answer is some(reply) { @send(reply) }
+}
+
+fn Forest.send(edit self, reply: Reply) {
+  @transmit(reply.to, reply.packet)
+  if reply.packet is :batch(sender, batch) {
+    @schedule(@now + receipt_timeout, :receipt_due(sender, batch.end()))
+  }
 }
 
 fn Forest.broadcast(edit self, sender: Address, packet: Packet) {

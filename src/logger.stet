@@ -8,9 +8,16 @@ pub const wake_interval = 15 * 60
 const reading_interval = 60 * 60
 const encounter_interval = 6 * 60 * 60
 
+// A batch whose receipt was lost may go next by another route, and so be doubled. Without retries,
+// that happens at hop after hop until the copies swamp a large forest.
+const max_retries = 7
+
+data Handover { neighbor: Address, retries_left: Size }
+
 // What a power failure wipes.
 type Memory {
   route: Route? = none,
+  handover: Handover? = none,
   last_reading: Counter? = none,
   last_encounters: Map<Run, Counter> = Map(),
 }
@@ -62,7 +69,7 @@ pub fn Logger.receive(edit self, now: Counter, packet: Packet) -> Reply? {
       @outbox.accept(sender, batch)
       Reply { to: :logger(sender), packet: :receipt(:logger(@run.logger), batch.end()) }
     }
-    :receipt(sender, end) => if @outbox.release(end) { @offer_batch(sender) } else { none }
+    :receipt(sender, end) => if @outbox.release(end) { @start_handover(sender) } else { none }
   }
 }
 
@@ -77,9 +84,23 @@ fn Logger.consider_route(edit self, neighbor: Address, advertised: Route) -> Rep
   route = Route { ..advertised, hops: advertised.hops + 1 }
   if @memory.route is some(known) and not route.is_as_good_as(known) { return none }
   @memory.route = route
-  @offer_batch(neighbor)
+  @start_handover(neighbor)
 }
 
-fn Logger.offer_batch(self, neighbor: Address) -> Reply? {
+fn Logger.start_handover(edit self, neighbor: Address) -> Reply? {
+  @memory.handover = Handover { neighbor, retries_left: max_retries }
+  @batch_for(neighbor)
+}
+
+// Runs a moment after each batch is sent, and sends it again if its receipt hasn't come.
+pub fn Logger.retry(edit self, batch_end: Size) -> Reply? {
+  edit handover = @memory.handover else return none
+  if @outbox.first >= batch_end or handover.retries_left == 0 { return none }
+  handover.retries_left -= 1
+  neighbor = handover.neighbor
+  @batch_for(neighbor)
+}
+
+fn Logger.batch_for(self, neighbor: Address) -> Reply? {
   Reply { to: neighbor, packet: :batch(@run.logger, try @outbox.next_batch()) }
 }

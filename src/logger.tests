@@ -57,6 +57,18 @@ test "records go by the shortest route, until a newer one is heard" {
   expect not logger.sends_by(round: 7, hops: 1)
 }
 
+test "a batch is sent again until its receipt comes, or the retries run out" {
+  var logger = booted(1)
+  sent = logger.receive(5, :station_beacon(1)) else panic("a reading is waiting")
+  for _ in 0..max_retries { expect logger.retry(batch_end: 1) == sent }
+  expect logger.retry(batch_end: 1) is none
+
+  expect logger.receive(905, :station_beacon(2)) == sent
+  expect logger.receive(905, :receipt(:station, 1)) is none
+  logger.note_fix(905, Moment.epoch())
+  expect logger.retry(batch_end: 1) is none
+}
+
 // Three loggers and a station, on a radio that loses, repeats and reorders packets at will.
 type Network { loggers: List<Logger>, station: Station, in_flight: List<Reply> = [] }
 

@@ -23,7 +23,8 @@ test "with no satellite receiver, nothing is dated" {
 }
 
 test "bad clocks and false fixes are reported" {
-  plan = each(Plan { ..small, bad_clocks: 1 }, Plan { ..small, false_fixes: 50 })
+  seeded = Plan { ..small, seed: each(1, 2, 3) }
+  plan = each(Plan { ..seeded, bad_clocks: 1 }, Plan { ..seeded, fix_hours: 1, false_fixes: 50 })
   score = Score.of(simulate(plan))
   expect score.contradictions > 0 and score.contradicted > 0
 }
