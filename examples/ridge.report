@@ -9,6 +9,8 @@ Contradiction 1: these disagree by 7137.413238 s more than the limits allow
   the clock of 5/1 counted from 40 to 100
   line 9: fix 5/1@100 2027-03-01T09:00:00.000Z
 
+The dates below avoid these runs, but a fault that only they could expose may remain.
+
 Runs that can't be dated
   3/2  no date: no usable chain of notes reaches a satellite fix
   4/1  no date: its run is in contradiction 1

@@ -6,6 +6,9 @@ import ./dating { Dating, Verdict }
 import ./evidence { Contradiction }
 import ./logbook { Logbook, format_note }
 
+const caution =
+  "The dates below avoid these runs, but a fault that only they could expose may remain."
+
 // Writes a line at a time, since a season's report can be far larger than its log.
 pub fn write(log: Logbook, dating: Dating, add: fn([u8]) fails io.Error) {
   undated = Set.of(dating.runs.filter(run => dating.verdict(run.at(0)) is not :dated(_)))
@@ -17,6 +20,8 @@ pub fn write(log: Logbook, dating: Dating, add: fn([u8]) fails io.Error) {
   for index, contradiction in dating.contradictions {
     add("\n{describe_contradiction(index + 1, contradiction)}")
   }
+
+  if not dating.contradictions.is_empty() { add("\n{caution}\n") }
 
   if not undated.is_empty() { add("\nRuns that can't be dated\n") }
   for run in undated {
