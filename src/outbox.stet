@@ -20,6 +20,14 @@ pub fn Outbox.new() -> Outbox { Outbox {} }
 pub fn Outbox.add(edit self, take record: Record) { @waiting.push_back(record) }
 
 pub fn Outbox.next_batch(self) -> Batch? {
+  // A batch is the oldest waiting records, under their own numbers.
+  claim (result is none) == @waiting.is_empty()
+  claim if result is some(batch) {
+    batch.first == @first
+      and 0 < batch.records.size <= @waiting.size
+      and every i in 0..batch.records.size { batch.records[i] == @waiting[i] }
+  }
+
   if @waiting.is_empty() { return none }
   Batch { first: @first, records: List.filled_by(min(batch_size, @waiting.size), i => @waiting[i]) }
 }
@@ -36,6 +44,11 @@ pub fn Outbox.accept(edit self, sender: LoggerId, batch: Batch) {
 
 // Drops the records that a receipt covers. Returns false if it's old, or is for no batch of ours.
 pub fn Outbox.release(edit self, end: Size) -> Bool {
+  // Every record from `end` on is kept, under the same number.
+  claim @first == old @first or old @first < @first == end
+  claim @first + @waiting.size == old @first + old @waiting.size
+  claim every i in 0..@waiting.size { @waiting[i] == (old @waiting)[i + @first - old @first] }
+
   if not (@first < end <= @first + @waiting.size) { return false }
   for _ in @first..end { @waiting.pop_front() }
   @first = end
