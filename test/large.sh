@@ -1,0 +1,20 @@
+#!/bin/sh
+# Runs a hundred loggers for a year through the built program.
+set -eu
+
+season="--loggers 100 --days 365 --receivers 3"
+
+"$PROGRAM" simulate $season > season.log
+readings=$(grep -c '^reading ' season.log)
+[ "$readings" -gt 650000 ]
+
+# The report has one line for each reading.
+"$PROGRAM" date season.log > report
+[ "$(grep -c '^  [0-9]*/[0-9]*@' report)" = "$readings" ]
+
+last_stamp=$(tail -n 1000 report | awk '/ chains? [0-9]/ { stamp = $1 } END { print stamp }')
+"$PROGRAM" explain season.log "$last_stamp" > explanation
+grep -q ': fix ' explanation
+
+"$PROGRAM" trial $season > score
+grep -q 'outside the range: 0$' score
