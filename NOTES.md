@@ -18,3 +18,17 @@
 5. Notes that could all be true are never called contradictory.
 6. Every reading in the log is in the report, with a range and its chains, or the reason it has none.
 7. Nothing that a logger records is lost on the way to the station, whatever the radio or the power does.
+
+## Other rules
+- A logger reads its sensor at boot and every hour, and sends a beacon every 15 minutes after boot.
+- It notes a neighbor's run when it first hears it, and then at most every six hours.
+- Its boot number and waiting records are in flash, which is taken never to fill up or tear a write.
+- The station has no clock. Records that haven't reached it when a season ends aren't in its log,
+  and `trial` counts such readings as still in the forest.
+- Simulated seasons begin on 2027-01-01, on a grid where each site hears up to four others.
+- Times are UTC without leap seconds. For a season that has one, add 1000 to `fix_error_ms`.
+- Ranges are rounded outward to whole seconds. A bound beyond the calendar prints as
+  `before-year-0` or `after-year-9999`.
+- A reading's value is any one word with no control characters. A repeated reading is reported again.
+- Blank lines and lines that start with `#` are skipped. The limits may be repeated but not changed.
+- One malformed line refuses the whole log, as does a logger that hears itself.
