@@ -98,13 +98,17 @@ fn gap(note: Note, limits: Limits) -> Gap {
   tick = i128(longest_tick(limits))
   match note {
     :fix(fix) => {
+      // The counter may have changed up to a tick before the fix.
       proof event_follows_tick(limits, fix.at)
       time = i128(fix.time.micros())
       error = i128(limits.fix_error_ms) * 1000
       Gap { least: time - error - tick, most: time + error }
     }
     :encounter(encounter) => {
+      // A beacon that's sent late in its tick gives the most.
       proof event_follows_tick(limits, encounter.sent)
+
+      // One that's heard late in its tick gives the least.
       proof event_follows_tick(limits, encounter.heard)
       Gap { least: -tick, most: tick + i128(limits.delay_ms) * 1000 }
     }

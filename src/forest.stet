@@ -11,7 +11,7 @@ import ./station { Station }
 
 type Percent = Int where 0 <= it <= 100
 type Positive = u16 where it >= 1
-type Days = Int where 1 <= it <= 20_000  // In much longer, a fast clock would fill its counter.
+type Days = Int where 1 <= it <= 20_000  // The fastest clock's counter still fits after this.
 
 pub data Plan {
   seed: u64 = 1,              // the same seed and options give the same season
