@@ -115,3 +115,21 @@ test "a simulated season can be dated, or tried against the truth" with scenario
     expect run_command("trial {options} --bad-clocks 4").exit_code == 2
   })
 }
+
+test "a trial fails when a false fix that nothing contradicts makes ranges miss" with scenarios {
+  expected = """
+    Readings taken: 112
+      still in the forest: 1
+      in unanchored runs: 65
+      in contradicted runs: 0
+      dated, with the true time inside the range: 0
+      dated, with the true time outside the range: 46
+    Contradictions: 0
+    Width of a range: median 8 s, widest 14 s
+
+    """
+  options = "--seed 2 --loggers 2 --days 3 --receivers 1 --fix-hours 48 --false-fixes 100"
+  with_tool(() => {
+    expect run_command("trial {options}") == CommandResult { exit_code: 1, stdout: expected }
+  })
+}

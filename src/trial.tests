@@ -1,5 +1,5 @@
 import ./forest { Plan, simulate }
-import ./records { DriftPpm }
+import ./records { DriftPpm, Fix, Limits, Reading, Run }
 
 const small = Plan { loggers: 5, days: 6, fix_hours: 24, run_hours: 20 }
 
@@ -44,4 +44,26 @@ test "a true time outside its range is counted" {
   for _, edit true_time in season.true_times { true_time += shift }
   score = Score.of(season)
   expect score.missed > 0 and score.missed == score.widths.size
+  expect score.contradictions == 0 and not score.is_clean()
+}
+
+const first_stamp = Run { logger: 1, boot: 1 }.at(0)
+
+// Its one reading is dated to within a second of the epoch.
+fn season_with_reading_at(true_time: Moment) -> Season {
+  Season {
+    limits: Limits { drift_ppm: 0, delay_ms: 0, fix_error_ms: 0 },
+    collected: [
+      :reading(Reading { at: first_stamp, value: "20" }),
+      :note(:fix(Fix { at: first_stamp, time: Moment.epoch() })),
+    ],
+    true_times: Map.of_pairs([(first_stamp, true_time)]),
+  }
+}
+
+test "one range that misses by a microsecond fails the trial" {
+  side = each(-1, 1)
+  end = Moment.from_seconds(side)
+  expect Score.of(season_with_reading_at(end)).is_clean()
+  expect not Score.of(season_with_reading_at(end + 1us * side)).is_clean()
 }
