@@ -24,7 +24,7 @@
 - It notes a neighbor's run when it first hears it, and then at most every six hours.
 - Its boot number and waiting records are in flash, which is taken never to fill up or tear a write.
 - The station has no clock. Records that haven't reached it when a season ends aren't in its log,
-  and `trial` counts such readings as still in the forest.
+  and `trial` counts such readings as still in the forest if a logger holds them, and else as lost.
 - Simulated seasons begin on 2027-01-01, on a grid where each site hears up to four others.
 - Times are UTC without leap seconds. For a season that has one, add 1000 to `fix_error_ms`.
 - Ranges are rounded outward to whole seconds. A bound beyond the calendar prints as

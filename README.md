@@ -13,8 +13,8 @@ reading a date range with the chain that supports it.
     tmp/hindsight trial --bad-clocks 1 --false-fixes 10
 
 `simulate --help` lists the options, and `-` reads a log from standard input. The exit code is 1 if
-notes contradict each other or a trial's range misses, and 2 for bad input. A hundred loggers' year,
-of 700,000 readings, is dated in a few seconds.
+notes contradict each other, or a trial has a range that misses or a reading that's lost. It's 2 for
+bad input. A hundred loggers' year, of 700,000 readings, is dated in a few seconds.
 
 ## The log
 A *run* lasts from a boot until the power fails. The *stamp* `2/1@600` means logger 2, boot 1, with

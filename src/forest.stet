@@ -43,6 +43,7 @@ const rate_change_percent = 1  // of wakes
 pub data Season {
   limits: Limits,
   collected: List<Record>,         // what reached the station
+  waiting: List<Record>,           // what the loggers' outboxes held at the end
   true_times: Map<Stamp, Moment>,  // of every reading that was taken
 }
 
@@ -60,7 +61,12 @@ pub fn simulate(plan: Plan) -> Season {
     fix_error_ms: u32(max_fix_error.ms()),
   }
 
-  Season { limits, collected: forest.station.collected.keys(), true_times: forest.true_times }
+  Season {
+    limits,
+    collected: forest.station.collected.keys(),
+    waiting: forest.sites.flat_map(site => site.logger.outbox.waiting.into_list()),
+    true_times: forest.true_times,
+  }
 }
 
 type Event =

@@ -120,6 +120,7 @@ test "a trial fails when a false fix that nothing contradicts makes ranges miss"
   expected = """
     Readings taken: 112
       still in the forest: 1
+      lost on the way: 0
       in unanchored runs: 65
       in contradicted runs: 0
       dated, with the true time inside the range: 0

@@ -2,10 +2,13 @@
 import ./dating { Dating }
 import ./forest { Season }
 import ./logbook
+import ./records { Record, Stamp }
 
 pub data Score {
   taken: Int,
   collected: Int,
+  waiting: Int,  // readings that haven't reached the station, and that some logger still holds
+  lost: Int,     // readings that are nowhere
   contradictions: Int,
   unanchored: Int = 0,
   contradicted: Int = 0,
@@ -18,10 +21,16 @@ pub fn Score.of(season: Season) -> Score {
     panic("the station's own log can be read")
   }
 
+  collected = Set.of(log.readings.map(reading => reading.at))
+  held = Set.of(season.waiting.filter_map(reading_stamp))
+  absent = season.true_times.keys().filter(at => not collected.has(at))
+
   dating = Dating.of(log)
   var score = Score {
     taken: season.true_times.size,
     collected: log.readings.size,
+    waiting: absent.count(at => held.has(at)),
+    lost: absent.count(at => not held.has(at)),
     contradictions: dating.contradictions.size,
   }
 
@@ -42,12 +51,17 @@ pub fn Score.of(season: Season) -> Score {
   score
 }
 
-pub fn Score.is_clean(self) -> Bool { @contradictions == 0 and @missed == 0 }
+fn reading_stamp(record: Record) -> Stamp? {
+  if record is :reading(reading) { reading.at } else { none }
+}
+
+pub fn Score.is_clean(self) -> Bool { @contradictions == 0 and @missed == 0 and @lost == 0 }
 
 pub fn Score.report(self) -> Text {
   var text = """
     Readings taken: {@taken}
-      still in the forest: {@taken - @collected}
+      still in the forest: {@waiting}
+      lost on the way: {@lost}
       in unanchored runs: {@unanchored}
       in contradicted runs: {@contradicted}
       dated, with the true time inside the range: {@widths.size - @missed}

@@ -57,6 +57,7 @@ fn season_with_reading_at(true_time: Moment) -> Season {
       :reading(Reading { at: first_stamp, value: "20" }),
       :note(:fix(Fix { at: first_stamp, time: Moment.epoch() })),
     ],
+    waiting: [],
     true_times: Map.of_pairs([(first_stamp, true_time)]),
   }
 }
@@ -66,4 +67,28 @@ test "one range that misses by a microsecond fails the trial" {
   end = Moment.from_seconds(side)
   expect Score.of(season_with_reading_at(end)).is_clean()
   expect not Score.of(season_with_reading_at(end + 1us * side)).is_clean()
+}
+
+test "a reading is still in the forest if a logger holds it, and is otherwise lost" {
+  var season = season_with_reading_at(Moment.epoch())
+  reading = season.collected[0]
+
+  // Its receipt is on the way, so both have it.
+  season.waiting = [reading]
+  expect Score.of(season) is Score { collected: 1, waiting: 0, lost: 0, .. }
+
+  season.collected.remove(0)
+  season.waiting = [reading, reading]
+  expect Score.of(season) is Score { collected: 0, waiting: 1, lost: 0, .. }
+  expect Score.of(season).is_clean()
+
+  season.waiting = []
+  expect Score.of(season).report().contains("forest: 0\n  lost on the way: 1\n")
+  expect not Score.of(season).is_clean()
+}
+
+test "no reading is lost, however bad the radio and the power are" (seed: u64) {
+  plan = Plan { ..small, seed, loss: each(0, 60, 90, 100), run_hours: each(1, 20) }
+  score = Score.of(simulate(plan))
+  expect score.lost == 0 and score.collected + score.waiting == score.taken
 }

@@ -18,3 +18,4 @@ grep -q ': fix ' explanation
 
 "$PROGRAM" trial $season > score
 grep -q 'outside the range: 0$' score
+grep -q 'lost on the way: 0$' score
