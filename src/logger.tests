@@ -77,6 +77,8 @@ type Member = Int where 0 <= it < 3
 type Step =
   | wake(Member)
   | reboot(Member)
+  | fix(Member)
+  | retry(Member, batch_end: u8)
   | hear_station(Member)
   | deliver(age: u8)
   | repeat(age: u8)
@@ -100,6 +102,8 @@ fn Network.step(edit self, now: Counter, step: Step) {
       }
     }
     :reboot(id) => @loggers[id].boot()
+    :fix(id) => @loggers[id].note_fix(now, Moment.epoch())
+    :retry(id, batch_end) => @in_flight.push(@loggers[id].retry(batch_end) else return)
     :hear_station(id) => {
       packet = @station.next_beacon()
       @deliver(now, Reply { to: :logger(u32(id)), packet })
