@@ -24,6 +24,12 @@ type Memory {
 
 // The run and the outbox are in flash.
 pub type Logger { pub readonly run: Run, pub readonly outbox: Outbox, memory: Memory = Memory {} }
+  // No rule takes a boot number back, or starts the outbox afresh.
+  claim every method {
+    @run.logger == old @run.logger
+      and @run.boot >= old @run.boot
+      and (old @outbox.history).is_prefix_of(@outbox.history)
+  }
 
 // A logger that has yet to boot for the first time.
 pub fn Logger.new(id: LoggerId) -> Logger {

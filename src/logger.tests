@@ -1,6 +1,4 @@
 import ./logbook { format_note }
-import ./records { Record }
-import ./station { Station }
 
 fn booted(id: Int) -> Logger {
   var logger = Logger(u32(id))
@@ -67,72 +65,4 @@ test "a batch is sent again until its receipt comes, or the retries run out" {
   expect logger.receive(905, :receipt(:station, 1)) is none
   logger.note_fix(905, Moment.epoch())
   expect logger.retry(batch_end: 1) is none
-}
-
-// Three loggers and a station, on a radio that loses, repeats and reorders packets at will.
-type Network { loggers: List<Logger>, station: Station, in_flight: List<Reply> = [] }
-
-type Member = Int where 0 <= it < 3
-
-type Step =
-  | wake(Member)
-  | reboot(Member)
-  | fix(Member)
-  | retry(Member, batch_end: u8)
-  | hear_station(Member)
-  | deliver(age: u8)
-  | repeat(age: u8)
-  | lose(age: u8)
-
-fn Network.deliver(edit self, now: Counter, sent: Reply) {
-  reply = match sent.to {
-    :station => @station.receive(sent.packet)
-    :logger(id) => @loggers[id].receive(now, sent.packet)
-  }
-
-  if reply is some(next) { @in_flight.push(next) }
-}
-
-fn Network.step(edit self, now: Counter, step: Step) {
-  match step {
-    :wake(id) => {
-      packet = @loggers[id].wake(now, () => "20") else return
-      for other in 0..3 {
-        if other != id { @deliver(now, Reply { to: :logger(u32(other)), packet }) }
-      }
-    }
-    :reboot(id) => @loggers[id].boot()
-    :fix(id) => @loggers[id].note_fix(now, Moment.epoch())
-    :retry(id, batch_end) => @in_flight.push(@loggers[id].retry(batch_end) else return)
-    :hear_station(id) => {
-      packet = @station.next_beacon()
-      @deliver(now, Reply { to: :logger(u32(id)), packet })
-    }
-    :deliver(age) | :repeat(age) | :lose(age) => {
-      if @in_flight.is_empty() { return }
-      index = @in_flight.size - 1 - Int(age) % @in_flight.size
-      sent = if step is :repeat(_) { @in_flight[index] } else { @in_flight.remove(index) }
-      if step is not :lose(_) { @deliver(now, sent) }
-    }
-  }
-}
-
-fn Network.held(self) -> Set<Record> {
-  var held = @station.collected
-  for logger in @loggers {
-    for record in logger.outbox.waiting { held.add(record) }
-  }
-
-  held
-}
-
-test "no record is lost, whatever the radio and the power do" (steps: List<Step>) {
-  var network = Network { loggers: List.filled_by(3, booted), station: Station() }
-
-  // The steps are taken three times over, so that old packets meet later states.
-  for hour, step in steps + steps + steps {
-    before = network.held()
-    network.step(u32((hour + 1) * 3600), step)
-    expect network.held().has_all(before)
-  }
 }

@@ -9,6 +9,11 @@ pub data Batch { first: Size, records: List<Record> }
 // The number after the batch's last record, which is what its receipt says.
 pub fn Batch.end(self) -> Size { @first + @records.size }
 
+pub spec fn Batch.is_part_of(self, outbox: Outbox) -> Bool {
+  @first + @records.size <= outbox.history.size
+    and every i, record in @records { record == outbox.history[@first + i] }
+}
+
 pub type Outbox {
   pub readonly waiting: Deque<Record> = Deque(),
   pub readonly first: Size = 0,  // the number of the oldest waiting record
