@@ -75,10 +75,23 @@ pub fn most_elapsed(ticks: Int, limits: Limits) -> i128 {
   i128(ticks) * if ticks >= 0 { longest_tick(limits) } else { shortest_tick(limits) }
 }
 
+// Stating this for plain numbers keeps the search for the next proof short.
+proof fn ticks_take_time(limits: Limits, ticks: Int, micros: Int) {
+  require ticks >= 0 and is_within_drift(limits, ticks, micros)
+  claim ticks * shortest_tick(limits) <= micros <= ticks * longest_tick(limits)
+}
+
 fn clock_bound(run: Run, from: Counter, to: Counter, limits: Limits) -> i128 {
   claim every history: History {
     if holds(history, limits, :clock(run, from, to)) {
       tick_time(history, run.at(to)) - tick_time(history, run.at(from)) <= result
+    }
+  } by {
+    passed = tick_time(history, run.at(to)) - tick_time(history, run.at(from))
+    if from <= to {
+      ticks_take_time(limits, Int(to) - Int(from), passed)
+    } else {
+      ticks_take_time(limits, Int(from) - Int(to), -passed)
     }
   }
 

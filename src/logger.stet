@@ -52,6 +52,12 @@ fn is_due(last: Counter?, now: Counter, interval: Int) -> Bool {
 // Runs at boot and after every wake_interval, and returns the beacon to send. There's none at boot,
 // when the battery may be too low to transmit.
 pub fn Logger.wake(edit self, now: Counter, read_sensor: fn() -> Text) -> Packet? {
+  // The beacon and the reading carry this boot's number.
+  claim if result is some(packet) { packet is :beacon(sent, _) and sent == @run.at(now) }
+  claim every record in @outbox.history[old @outbox.history.size..] {
+    record is :reading(reading) and reading.at == @run.at(now)
+  }
+
   if is_due(@memory.last_reading, now, reading_interval) {
     @outbox.add(:reading(Reading { at: @run.at(now), value: read_sensor() }))
     @memory.last_reading = now
@@ -61,6 +67,8 @@ pub fn Logger.wake(edit self, now: Counter, read_sensor: fn() -> Text) -> Packet
 }
 
 pub fn Logger.note_fix(edit self, now: Counter, time: Moment) {
+  claim @outbox.history == old @outbox.history + [:note(:fix(Fix { at: @run.at(now), time }))]
+
   @outbox.add(:note(:fix(Fix { at: @run.at(now), time })))
 }
 
@@ -80,6 +88,10 @@ pub fn Logger.receive(edit self, now: Counter, packet: Packet) -> Reply? {
 }
 
 fn Logger.note_encounter(edit self, now: Counter, sent: Stamp) {
+  claim every record in @outbox.history[old @outbox.history.size..] {
+    record == :note(:encounter(Encounter { heard: @run.at(now), sent }))
+  }
+
   if not is_due(@memory.last_encounters.get(sent.run), now, encounter_interval) { return }
   @outbox.add(:note(:encounter(Encounter { heard: @run.at(now), sent })))
   @memory.last_encounters[sent.run] = now

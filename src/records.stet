@@ -22,7 +22,12 @@ pub Stamp is Shown {
   fn text(self) -> Text { "{@run}@{@counter}" }
 }
 
-pub fn Run.at(self, counter: Counter) -> Stamp { Stamp { run: self, counter } }
+pub fn Run.at(self, counter: Counter) -> Stamp {
+  // Other claims and their code both call this, so a slip here would fool them.
+  claim result.run == self and result.counter == counter
+
+  Stamp { run: self, counter }
+}
 
 // Reads LOGGER/BOOT@COUNTER, as in 7/2@3600.
 pub fn Stamp.parse(text: Str) -> Stamp? {
