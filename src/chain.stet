@@ -2,7 +2,9 @@
 // so a chain's links add up to a bound on its two ends. Times here are exact microseconds.
 import ./logbook { CitedNote }
 import ./records { Counter, Limits, Note, Run, Stamp }
-import ./truth { History, all_hold, holds, is_true, is_within_drift, shows, tick_time, time_of }
+import ./truth {
+  History, all_hold, holds, is_true, is_within_drift, joins, shows, tick_time, time_of,
+}
 
 // The start of 1970, or the instant when a run's counter reached a value.
 pub type Point = epoch | tick(Stamp)
@@ -152,8 +154,11 @@ pub fn total_bound(links: [Link], start: Point, end: Point, limits: Limits) -> i
     }
   }
 
+  claim (result is not none) == joins(links, start, end)
+
   var reached = start, total = i128(0)
-  for link in links {
+  for index, link in links {
+    invariant joins(links[..index], start, reached)
     invariant every history: History {
       if all_hold(history, limits, links) {
         time_of(history, reached) - time_of(history, start) <= total

@@ -4,7 +4,7 @@ import ./chain {
   Link, event_follows_tick, longest_tick, seconds_rounded_down, seconds_rounded_up, total_bound,
 }
 import ./records { Limits, Run, Stamp }
-import ./truth { History, all_hold, shows }
+import ./truth { History, all_hold, joins, shows }
 
 pub type DateRange {
   pub readonly at: Stamp,
@@ -28,15 +28,25 @@ pub type DateRange {
   claim @latest_chain.first() is some(:forward(cited)) and cited.note is :fix(_)
   claim @earliest_chain.last() is some(:backward(cited)) and cited.note is :fix(_)
 
-// Returns none unless the chains lead from the stamp to the epoch and back.
+  // Two boots are never one run: the chains are unbroken, and only notes lead from run to run.
+  claim joins(@earliest_chain, :tick(@at), :epoch) and joins(@latest_chain, :epoch, :tick(@at))
+  claim every link in @earliest_chain + @latest_chain { link is not :reboot(_) }
+
+// Returns none unless the chains lead from the stamp to the epoch and back, by notes and clocks.
 pub fn DateRange.of(
   at: Stamp,
   take earliest_chain: List<Link>,
   take latest_chain: List<Link>,
   limits: Limits,
 ) -> DateRange? {
-  claim if result is some(range) { range.at == at and range.limits == limits }
+  claim if result is some(range) {
+    range.at == at
+      and range.limits == limits
+      and range.earliest_chain == old earliest_chain
+      and range.latest_chain == old latest_chain
+  }
 
+  if crosses_reboot(earliest_chain) or crosses_reboot(latest_chain) { return none }
   earliest_tick = -(try total_bound(earliest_chain, :tick(at), :epoch, limits))
   latest_tick = try total_bound(latest_chain, :epoch, :tick(at), limits)
   proof event_follows_tick(limits, at)
@@ -44,6 +54,8 @@ pub fn DateRange.of(
   latest = seconds_rounded_up(latest_tick + longest_tick(limits))
   DateRange { at, limits, earliest, latest, earliest_chain, latest_chain }
 }
+
+fn crosses_reboot(links: [Link]) -> Bool { links.any(link => link is :reboot(_)) }
 
 // A chain that leads back to its start, and has that instant come before itself.
 pub type Contradiction {

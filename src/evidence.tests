@@ -1,3 +1,4 @@
+import ./chain { BootOrder }
 import ./logbook { CitedNote }
 import ./records { Fix }
 
@@ -23,6 +24,24 @@ test "one boot's fix doesn't date another" {
   fix = fix_at(9, 5000)
   expect DateRange.of(Run { ..ridge, boot: 2 }.at(9), [:backward(fix)], [:forward(fix)], exact)
     is none
+}
+
+test "nor does the order of boots" {
+  fix = fix_at(9, 5000)
+  at = Run { ..ridge, boot: each(0, 2) }.at(0)
+  own_fix = CitedNote { line: 3, note: :fix(Fix { at, time: Moment.epoch() }) }
+  expect DateRange.of(at, [:backward(own_fix)], [:forward(own_fix)], exact) is not none
+
+  // These chains do join up.
+  range = if at.run.boot > ridge.boot {
+    reboot = Link.reboot(BootOrder { later: at, earlier: ridge.at(9) })
+    DateRange.of(at, [reboot, :backward(fix)], [:forward(own_fix)], exact)
+  } else {
+    reboot = Link.reboot(BootOrder { later: ridge.at(9), earlier: at })
+    DateRange.of(at, [:backward(own_fix)], [:forward(fix), reboot], exact)
+  }
+
+  expect range is none
 }
 
 fn two_fixes(seconds_apart: i32) -> List<Link> {

@@ -63,3 +63,11 @@ pub spec fn holds(history: History, limits: Limits, link: Link) -> Bool {
 pub spec fn all_hold(history: History, limits: Limits, links: [Link]) -> Bool {
   every link in links { holds(history, limits, link) }
 }
+
+// Each link begins where the one before it ended. Only a note or a reboot link leaves a run.
+pub spec fn joins(links: [Link], start: Point, end: Point) -> Bool {
+  if links.size == 0 { return start == end }
+  links[0].start() == start
+    and links[links.size - 1].end() == end
+    and every i in 1..links.size { links[i - 1].end() == links[i].start() }
+}
