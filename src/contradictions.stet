@@ -20,6 +20,8 @@ fn Scope.edges(self, graph: Graph) -> List<Edge> {
 // Sets aside the runs of one contradiction after another, until what's left of the graph could all
 // be true. A chain doesn't show which of its notes or clocks is wrong, so all of its runs go.
 pub fn remove_all(edit graph: Graph) -> List<Contradiction> {
+  claim graph.log == old graph.log
+
   var found = List<Contradiction>(), suspects = Set<Run>()
   for scope in Scope.all {
     while first_cycles(graph, scope) is some(cycles) {

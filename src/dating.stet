@@ -5,6 +5,7 @@ import ./graph { Graph }
 import ./logbook { Logbook }
 import ./records { Run, Stamp }
 import ./search { Direction, Search }
+import ./truth { History, all_from, keeps_limits, links_hold, shows }
 
 pub type Verdict =
   | dated(DateRange)
@@ -12,6 +13,7 @@ pub type Verdict =
   | contradicted(number: Int)  // The run is on that contradiction's chain. They count from 1.
 
 pub type Dating {
+  pub readonly log: ProofOnly<Logbook>,
   pub readonly runs: List<Run>,  // all that the log names, in order
   pub readonly contradictions: List<Contradiction>,
   contradiction_numbers: Map<Run, Int>,
@@ -19,8 +21,11 @@ pub type Dating {
   earliest: Search,
   latest: Search,
 }
+  claim @graph.log == @log and @earliest.is_over(@log) and @latest.is_over(@log)
 
 pub fn Dating.of(log: Logbook) -> Dating {
+  claim result.log == log
+
   var graph = Graph.of(log)
   runs = graph.tracks.map(track => track.run)
   found = contradictions.remove_all(edit graph)
@@ -31,7 +36,15 @@ pub fn Dating.of(log: Logbook) -> Dating {
 
   earliest = tightest_chains(graph, :to_epoch)
   latest = tightest_chains(graph, :from_epoch)
-  Dating { runs, contradictions: found, contradiction_numbers, graph, earliest, latest }
+  Dating {
+    log: proof_only(log),
+    runs,
+    contradictions: found,
+    contradiction_numbers,
+    graph,
+    earliest,
+    latest,
+  }
 }
 
 // The reboot edges are left out, so that no date passes from one boot to the next.
@@ -46,7 +59,28 @@ pub fn Dating.knows(self, at: Stamp) -> Bool { @graph.find(at) is not none }
 
 pub fn Dating.verdict(self, at: Stamp) -> Verdict {
   require @knows(at)
-  claim if result is :dated(range) { range.at == at }
+
+  // A range is about this stamp, under the log's limits, and cites only the log's notes.
+  claim if result is :dated(range) {
+    range.at == at
+      and range.limits == @log.limits
+      and all_from(@log, range.earliest_chain)
+      and all_from(@log, range.latest_chain)
+  }
+
+  // If the log's clocks and notes keep to its limits, the true time is inside the range.
+  claim every history: History, time: Int {
+    if result is :dated(range)
+        and keeps_limits(history, @log)
+        and shows(history, @log.limits, at, time) {
+      range.earliest * 1_000_000 <= time <= range.latest * 1_000_000
+    }
+  } by {
+    if result is :dated(range) {
+      links_hold(history, @log, range.earliest_chain)
+      links_hold(history, @log, range.latest_chain)
+    }
+  }
 
   if @contradiction_numbers.get(at.run) is some(number) { return :contradicted(number) }
   node = @graph.node(:tick(at))

@@ -3,6 +3,7 @@
 import ./chain { BootOrder, Link, Point }
 import ./logbook { Logbook }
 import ./records { Limits, Run, Stamp }
+import ./truth { is_from, names }
 
 // A position in the graph's stamps. The epoch comes after them all.
 pub type Node = Int
@@ -13,15 +14,22 @@ pub data Track { run: Run, first: Node, last: Node }
 pub data Edge { from: Node, to: Node, bound: i128, link: Link }
 
 pub type Graph {
+  pub readonly log: ProofOnly<Logbook>,
   pub readonly limits: Limits,
   pub readonly stamps: List<Stamp>,  // sorted, with no repeats
   pub readonly tracks: List<Track>,
   pub readonly note_edges: List<Edge> = [],
 }
+  // It holds nothing that isn't in the log.
+  claim @limits == @log.limits
+  claim every stamp in @stamps { names(@log, stamp) }
+  claim every edge in @note_edges { is_from(@log, edge.link) }
 
 pub fn Graph.of(log: Logbook) -> Graph {
+  claim result.log == log
+
   stamps = sorted_stamps(log)
-  var graph = Graph { limits: log.limits, tracks: tracks_of(stamps), stamps }
+  var graph = Graph { log: proof_only(log), limits: log.limits, tracks: tracks_of(stamps), stamps }
   for cited in log.notes {
     for link in [Link.forward(cited), Link.backward(cited)] {
       graph.note_edges.push(graph.edge(link))
@@ -32,6 +40,8 @@ pub fn Graph.of(log: Logbook) -> Graph {
 }
 
 fn sorted_stamps(log: Logbook) -> List<Stamp> {
+  claim every stamp in result { names(log, stamp) }
+
   var stamps = log.readings.map(reading => reading.at)
   for cited in log.notes {
     match cited.note {

@@ -2,6 +2,8 @@
 // whole of each run, so the number of rounds depends on a chain's notes and not on its stamps.
 import ./chain { Link, most_elapsed }
 import ./graph { Edge, Graph, Node }
+import ./logbook { Logbook }
+import ./truth { all_from, is_from }
 
 // Chains from the epoch give latest times, and chains to it give earliest ones.
 pub type Direction = from_epoch | to_epoch
@@ -17,7 +19,13 @@ pub type Search {
   entered_by: List<Int?>,  // for each node, the edge by which its best path enters its run
 }
 
+pub spec fn Search.is_over(self, log: Logbook) -> Bool {
+  every edge in @edges { is_from(log, edge.link) }
+}
+
 pub fn Search.new(graph: Graph, take edges: List<Edge>, direction: Direction) -> Search {
+  claim if every edge in old edges { is_from(graph.log, edge.link) } { result.is_over(graph.log) }
+
   if direction is :to_epoch {
     for edit edge in edges { swap(edit edge.from, edit edge.to) }
   }
@@ -30,6 +38,8 @@ pub fn Search.new(graph: Graph, take edges: List<Edge>, direction: Direction) ->
 // Does one round. Returns false once every path is as short as it can be, which never happens if
 // the graph has a negative cycle.
 pub fn Search.improve(edit self, graph: Graph) -> Bool {
+  claim @edges == old @edges
+
   for track in graph.tracks {
     for node in track.first..track.last { @follow_clock(graph, node, node + 1) }
     for node in reverse track.first..track.last { @follow_clock(graph, node + 1, node) }
@@ -80,15 +90,17 @@ pub fn Search.cycles(self, graph: Graph) -> List<List<Link>> {
 
 // Traces a node's best path back to `origin`, or returns none if it doesn't come from there.
 pub fn Search.chain(self, graph: Graph, origin: Node, destination: Node) -> List<Link>? {
+  claim if result is some(links) and @is_over(graph.log) { all_from(graph.log, links) }
+
   var links = List<Link>(), node = destination
   loop {
     edge = @edges[try @entered_by[node]]
     if edge.to != node {
-      entry = graph.stamps[edge.to]
-      counter = graph.stamps[node].counter
+      (entry, exit) = (graph.stamps[edge.to], graph.stamps[node])
+      if entry.run != exit.run { panic("a clock carries a path only along its own run") }
       links.push(match @direction {
-        :from_epoch => :clock(entry.run, entry.counter, counter)
-        :to_epoch => :clock(entry.run, counter, entry.counter)
+        :from_epoch => :clock(entry.run, entry.counter, exit.counter)
+        :to_epoch => :clock(entry.run, exit.counter, entry.counter)
       })
     }
 

@@ -1,7 +1,8 @@
 // What it means for notes to be true and for clocks to keep their limit. Only claims use this, and
 // it shares no arithmetic with the code. Times are microseconds since 1970.
 import ./chain { Link, Point }
-import ./records { Limits, Note, Stamp }
+import ./logbook { CitedNote, Logbook }
+import ./records { Encounter, Fix, Limits, Note, Run, Stamp }
 
 // One way that things could really have gone: when each counter reached each value.
 pub type History = Map<Stamp, Int>
@@ -70,4 +71,73 @@ pub spec fn joins(links: [Link], start: Point, end: Point) -> Bool {
   links[0].start() == start
     and links[links.size - 1].end() == end
     and every i in 1..links.size { links[i - 1].end() == links[i].start() }
+}
+
+spec fn is_stamp_of(note: Note, stamp: Stamp) -> Bool {
+  match note {
+    :fix(fix) => fix.at == stamp
+    :encounter(encounter) => encounter.heard == stamp or encounter.sent == stamp
+  }
+}
+
+pub spec fn is_written(log: Logbook, stamp: Stamp) -> Bool {
+  (any reading in log.readings { reading.at == stamp })
+    or any cited in log.notes { is_stamp_of(cited.note, stamp) }
+}
+
+// A log speaks of the stamps that are written in it, and of the boots of their runs.
+pub spec fn names(log: Logbook, stamp: Stamp) -> Bool {
+  is_written(log, stamp)
+    or (stamp.counter == 0
+      and any other: Stamp { other.run == stamp.run and is_written(log, other) })
+}
+
+// The link rests on nothing but the log. A note has to be there under the same line number.
+pub spec fn is_from(log: Logbook, link: Link) -> Bool {
+  match link {
+    :clock(run, from, to) => names(log, run.at(from)) and names(log, run.at(to))
+    :forward(cited) | :backward(cited) => log.notes.has(cited)
+    :reboot(order) => names(log, order.earlier) and names(log, order.later)
+  }
+}
+
+pub spec fn all_from(log: Logbook, links: [Link]) -> Bool {
+  every link in links { is_from(log, link) }
+}
+
+// The log's notes are true, and its clocks kept its drift limit. This asks only about the stamps
+// that it names, since a history is finite, and no history would do for every stamp of every run.
+pub spec fn keeps_limits(history: History, log: Logbook) -> Bool {
+  (every cited in log.notes { is_true(history, log.limits, cited.note) })
+    and every a: Stamp, b: Stamp {
+      if names(log, a) and names(log, b) and a.run == b.run and a.counter <= b.counter {
+        passed = tick_time(history, b) - tick_time(history, a)
+        is_within_drift(log.limits, Int(b.counter) - Int(a.counter), passed)
+      }
+    }
+}
+
+pub proof fn links_hold(history: History, log: Logbook, links: [Link]) {
+  require keeps_limits(history, log) and all_from(log, links)
+  require every link in links { link is not :reboot(_) }
+  claim all_hold(history, log.limits, links)
+}
+
+// If no history could keep a log's limits, the claims that suppose one would say nothing.
+pub proof fn limits_can_be_kept() {
+  spec (ridge, creek) = (Run { logger: 1, boot: 1 }, Run { logger: 2, boot: 1 })
+  spec fix = Note.fix(Fix { at: ridge.at(0), time: Moment.epoch() })
+  spec encounter = Note.encounter(Encounter { heard: creek.at(0), sent: ridge.at(60) })
+  spec log = Logbook {
+    limits: Limits { drift_ppm: 50, delay_ms: 200, fix_error_ms: 100 },
+    notes: [CitedNote { line: 2, note: fix }, CitedNote { line: 3, note: encounter }],
+  }
+
+  spec history =
+    Map.of_pairs([(ridge.at(0), 0), (ridge.at(60), 60_000_000), (creek.at(0), 60_000_000)])
+  claim keeps_limits(history, log)
+
+  prove shows(history, log.limits, ridge.at(0), 0)
+  prove shows(history, log.limits, ridge.at(60), 60_000_000)
+  prove shows(history, log.limits, creek.at(0), 60_000_000)
 }
