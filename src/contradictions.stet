@@ -4,6 +4,7 @@ import ./evidence { Contradiction }
 import ./graph { Edge, Graph }
 import ./records { Run }
 import ./search { Search }
+import ./truth { all_from }
 
 // Narrow searches go first, so that a run whose own fixes disagree takes no other run down with it.
 type Scope = fixes | notes | notes_and_reboots
@@ -21,6 +22,9 @@ fn Scope.edges(self, graph: Graph) -> List<Edge> {
 // be true. A chain doesn't show which of its notes or clocks is wrong, so all of its runs go.
 pub fn remove_all(edit graph: Graph) -> List<Contradiction> {
   claim graph.log == old graph.log
+  claim every found in result {
+    found.limits == graph.limits and all_from(graph.log, found.links)
+  }
 
   var found = List<Contradiction>(), suspects = Set<Run>()
   for scope in Scope.all {
@@ -43,6 +47,10 @@ pub fn remove_all(edit graph: Graph) -> List<Contradiction> {
 
 // Stops at the first round that closes a cycle, which favors short chains and so spares more runs.
 fn first_cycles(graph: Graph, scope: Scope) -> List<List<Link>>? {
+  claim if result is some(cycles) {
+    every links in cycles { all_from(graph.log, links) }
+  }
+
   var search = Search(graph, scope.edges(graph), :from_epoch)
   while search.improve(graph) {
     cycles = search.cycles(graph)

@@ -5,7 +5,7 @@ import ./graph { Graph }
 import ./logbook { Logbook }
 import ./records { Run, Stamp }
 import ./search { Direction, Search }
-import ./truth { History, all_from, keeps_limits, links_hold, shows }
+import ./truth { History, all_from, boots_are_in_order, keeps_limits, links_hold, shows }
 
 pub type Verdict =
   | dated(DateRange)
@@ -22,6 +22,19 @@ pub type Dating {
   latest: Search,
 }
   claim @graph.log == @log and @earliest.is_over(@log) and @latest.is_over(@log)
+
+  // A contradiction is under the log's limits, and cites only the log's notes.
+  claim every found in @contradictions {
+    found.limits == @log.limits and all_from(@log, found.links)
+  }
+
+// A log that could be true is never called contradictory.
+pub proof fn no_false_alarm(dating: Dating, history: History) {
+  require keeps_limits(history, dating.log) and boots_are_in_order(history, dating.log)
+  claim dating.contradictions.is_empty()
+
+  if dating.contradictions.first() is some(found) { links_hold(history, dating.log, found.links) }
+}
 
 pub fn Dating.of(log: Logbook) -> Dating {
   claim result.log == log

@@ -90,6 +90,8 @@ fn Graph.edge(self, link: Link) -> Edge {
 
 // These say that each run began after the last stamp of its logger's previous run.
 pub fn Graph.reboot_edges(self) -> List<Edge> {
+  claim every edge in result { is_from(@log, edge.link) }
+
   var edges = List<Edge>()
   for index in 1..@tracks.size {
     earlier = @stamps[@tracks[index - 1].last]

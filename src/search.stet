@@ -69,6 +69,10 @@ fn Search.follow_clock(edit self, graph: Graph, from: Node, to: Node) {
 
 // The negative cycles that the best paths have closed so far.
 pub fn Search.cycles(self, graph: Graph) -> List<List<Link>> {
+  claim if @is_over(graph.log) {
+    every links in result { all_from(graph.log, links) }
+  }
+
   var cycles = List<List<Link>>()
   var reached_from: List<Node?> = List.filled(graph.node_count(), none)
 

@@ -117,9 +117,20 @@ pub spec fn keeps_limits(history: History, log: Logbook) -> Bool {
     }
 }
 
+pub spec fn boots_are_in_order(history: History, log: Logbook) -> Bool {
+  every a: Stamp, b: Stamp {
+    if names(log, a)
+        and names(log, b)
+        and a.run.logger == b.run.logger
+        and a.run.boot < b.run.boot {
+      tick_time(history, a) <= tick_time(history, b)
+    }
+  }
+}
+
 pub proof fn links_hold(history: History, log: Logbook, links: [Link]) {
   require keeps_limits(history, log) and all_from(log, links)
-  require every link in links { link is not :reboot(_) }
+  require boots_are_in_order(history, log) or every link in links { link is not :reboot(_) }
   claim all_hold(history, log.limits, links)
 }
 
@@ -135,7 +146,7 @@ pub proof fn limits_can_be_kept() {
 
   spec history =
     Map.of_pairs([(ridge.at(0), 0), (ridge.at(60), 60_000_000), (creek.at(0), 60_000_000)])
-  claim keeps_limits(history, log)
+  claim keeps_limits(history, log) and boots_are_in_order(history, log)
 
   prove shows(history, log.limits, ridge.at(0), 0)
   prove shows(history, log.limits, ridge.at(60), 60_000_000)
