@@ -1,6 +1,6 @@
 // Finds the notes that can't all be true.
 import ./chain { Link }
-import ./evidence { Contradiction }
+import ./evidence { Contradiction, is_suspect }
 import ./graph { Edge, Graph }
 import ./records { Run }
 import ./search { Search }
@@ -26,10 +26,26 @@ pub fn remove_all(edit graph: Graph) -> List<Contradiction> {
     found.limits == graph.limits and all_from(graph.log, found.links)
   }
 
+  claim every run: Run {
+    if is_suspect(result, run) { graph.avoids(run) }
+  }
+
   var found = List<Contradiction>(), suspects = Set<Run>()
   for scope in Scope.all {
+    invariant every run: Run {
+      if is_suspect(found, run) { suspects.has(run) and graph.avoids(run) }
+    }
+
     while first_cycles(graph, scope) is some(cycles) {
+      invariant every run: Run {
+        if is_suspect(found, run) { suspects.has(run) and graph.avoids(run) }
+      }
+
       for links in cycles {
+        invariant every run: Run {
+          if is_suspect(found, run) { suspects.has(run) }
+        }
+
         contradiction = Contradiction.of(links, graph.limits) else panic("the cycle is negative")
 
         // A run that's already suspect may be to blame here too, so the others are spared.

@@ -1,11 +1,13 @@
 // Works out what a log says about the time of each of its stamps.
 import ./contradictions
-import ./evidence { Contradiction, DateRange }
+import ./evidence { Contradiction, DateRange, is_suspect }
 import ./graph { Graph }
 import ./logbook { Logbook }
 import ./records { Run, Stamp }
 import ./search { Direction, Search }
-import ./truth { History, all_from, boots_are_in_order, keeps_limits, links_hold, shows }
+import ./truth {
+  History, all_from, boots_are_in_order, keeps_limits, links_hold, passes_through, shows, stays_out,
+}
 
 pub type Verdict =
   | dated(DateRange)
@@ -26,6 +28,15 @@ pub type Dating {
   // A contradiction is under the log's limits, and cites only the log's notes.
   claim every found in @contradictions {
     found.limits == @log.limits and all_from(@log, found.links)
+  }
+
+  // The runs on contradictions' chains are the ones with numbers, and the searches leave them out.
+  claim every run: Run {
+    @contradiction_numbers.has(run) == is_suspect(@contradictions, run)
+  }
+  claim every run, _ in @contradiction_numbers { @earliest.avoids(run) and @latest.avoids(run) }
+  claim every run, number in @contradiction_numbers {
+    1 <= number <= @contradictions.size and passes_through(@contradictions[number - 1].links, run)
   }
 
 // A log that could be true is never called contradictory.
@@ -62,6 +73,11 @@ pub fn Dating.of(log: Logbook) -> Dating {
 
 // The reboot edges are left out, so that no date passes from one boot to the next.
 fn tightest_chains(graph: Graph, direction: Direction) -> Search {
+  claim result.is_over(graph.log)
+  claim every run: Run {
+    if graph.avoids(run) { result.avoids(run) }
+  }
+
   var search = Search(graph, graph.note_edges, direction)
   while search.improve(graph) {}
   search
@@ -93,6 +109,25 @@ pub fn Dating.verdict(self, at: Stamp) -> Verdict {
       links_hold(history, @log, range.earliest_chain)
       links_hold(history, @log, range.latest_chain)
     }
+  }
+
+  // No date rests on a run that's on a contradiction's chain.
+  claim every run: Run {
+    if result is :dated(range) and is_suspect(@contradictions, run) {
+      not passes_through(range.earliest_chain, run) and not passes_through(range.latest_chain, run)
+    }
+  } by {
+    if result is :dated(range) {
+      stays_out(range.earliest_chain, :tick(at), :epoch, run)
+      stays_out(range.latest_chain, :epoch, :tick(at), run)
+    }
+  }
+
+  // Those runs, and no others, are referred to a contradiction that they're in.
+  claim (result is :contradicted(_)) == is_suspect(@contradictions, at.run)
+  claim if result is :contradicted(number) {
+    1 <= number <= @contradictions.size
+      and passes_through(@contradictions[number - 1].links, at.run)
   }
 
   if @contradiction_numbers.get(at.run) is some(number) { return :contradicted(number) }

@@ -4,7 +4,7 @@ import ./chain {
   Link, event_follows_tick, longest_tick, seconds_rounded_down, seconds_rounded_up, total_bound,
 }
 import ./records { Limits, Run, Stamp }
-import ./truth { History, all_hold, joins, shows }
+import ./truth { History, all_hold, joins, passes_through, shows }
 
 pub type DateRange {
   pub readonly at: Stamp,
@@ -66,13 +66,23 @@ pub type Contradiction {
   // It's no false alarm: however things really went, one of these notes or clocks is wrong.
   claim every history: History { not all_hold(history, @limits, @links) }
 
+  claim @links.size > 0 and joins(@links, @links[0].start(), @links[0].start())
+
 pub fn Contradiction.of(take links: List<Link>, limits: Limits) -> Contradiction? {
+  claim if result is some(found) { found.links == old links and found.limits == limits }
+
   start = (try links.first()).start()
   total = try total_bound(links, start, start, limits)
   if total >= 0 { return none }
   Contradiction { limits, links, excess_micros: -total }
 }
 
+pub spec fn is_suspect(found: [Contradiction], run: Run) -> Bool {
+  any contradiction in found { passes_through(contradiction.links, run) }
+}
+
 pub fn Contradiction.runs(self) -> Set<Run> {
+  claim every run: Run { result.has(run) == passes_through(@links, run) }
+
   Set.of(@links.filter_map(link => if link.start() is :tick(stamp) { stamp.run } else { none }))
 }

@@ -3,7 +3,7 @@
 import ./chain { BootOrder, Link, Point }
 import ./logbook { Logbook }
 import ./records { Limits, Run, Stamp }
-import ./truth { is_from, names }
+import ./truth { is_from, names, touches }
 
 // A position in the graph's stamps. The epoch comes after them all.
 pub type Node = Int
@@ -104,8 +104,15 @@ pub fn Graph.reboot_edges(self) -> List<Edge> {
   edges
 }
 
+pub spec fn Graph.avoids(self, run: Run) -> Bool {
+  every edge in @note_edges { not touches(edge.link, run) }
+}
+
 // Cuts these runs off, so that no chain passes through them. Nodes keep their numbers.
 pub fn Graph.set_aside(edit self, runs: Set<Run>) {
+  claim @log == old @log
+  claim every run in runs { @avoids(run) }
+
   @tracks.retain(track => not runs.has(track.run))
   @note_edges.retain(
     edge => not is_in(edge.link.start(), runs) and not is_in(edge.link.end(), runs)

@@ -3,7 +3,8 @@
 import ./chain { Link, most_elapsed }
 import ./graph { Edge, Graph, Node }
 import ./logbook { Logbook }
-import ./truth { all_from, is_from }
+import ./records { Run }
+import ./truth { all_from, is_from, touches }
 
 // Chains from the epoch give latest times, and chains to it give earliest ones.
 pub type Direction = from_epoch | to_epoch
@@ -23,8 +24,15 @@ pub spec fn Search.is_over(self, log: Logbook) -> Bool {
   every edge in @edges { is_from(log, edge.link) }
 }
 
+pub spec fn Search.avoids(self, run: Run) -> Bool {
+  every edge in @edges { not touches(edge.link, run) }
+}
+
 pub fn Search.new(graph: Graph, take edges: List<Edge>, direction: Direction) -> Search {
   claim if every edge in old edges { is_from(graph.log, edge.link) } { result.is_over(graph.log) }
+  claim every run: Run {
+    if every edge in old edges { not touches(edge.link, run) } { result.avoids(run) }
+  }
 
   if direction is :to_epoch {
     for edit edge in edges { swap(edit edge.from, edit edge.to) }
@@ -95,6 +103,11 @@ pub fn Search.cycles(self, graph: Graph) -> List<List<Link>> {
 // Traces a node's best path back to `origin`, or returns none if it doesn't come from there.
 pub fn Search.chain(self, graph: Graph, origin: Node, destination: Node) -> List<Link>? {
   claim if result is some(links) and @is_over(graph.log) { all_from(graph.log, links) }
+  claim every run: Run {
+    if result is some(links) and @avoids(run) {
+      every link in links { link is :clock(_, _, _) or not touches(link, run) }
+    }
+  }
 
   var links = List<Link>(), node = destination
   loop {

@@ -73,6 +73,25 @@ pub spec fn joins(links: [Link], start: Point, end: Point) -> Bool {
     and every i in 1..links.size { links[i - 1].end() == links[i].start() }
 }
 
+pub spec fn lies_in(point: Point, run: Run) -> Bool { point is :tick(stamp) and stamp.run == run }
+
+pub spec fn touches(link: Link, run: Run) -> Bool {
+  lies_in(link.start(), run) or lies_in(link.end(), run)
+}
+
+pub spec fn passes_through(links: [Link], run: Run) -> Bool {
+  any link in links { touches(link, run) }
+}
+
+// A clock stays in its run, so an unbroken chain can't get into another by clocks alone.
+pub proof fn stays_out(links: [Link], start: Point, end: Point, run: Run) {
+  require joins(links, start, end) and not lies_in(start, run)
+  require every link in links { link is :clock(_, _, _) or not touches(link, run) }
+  claim not passes_through(links, run)
+
+  if links.size > 0 { stays_out(links[1..], links[0].end(), end, run) }
+}
+
 spec fn is_stamp_of(note: Note, stamp: Stamp) -> Bool {
   match note {
     :fix(fix) => fix.at == stamp
