@@ -1,4 +1,6 @@
 // Works out what a log says about the time of each of its stamps.
+import ./anchors { anchored_runs, is_usable }
+import ./chain { Link }
 import ./contradictions
 import ./evidence { Contradiction, DateRange, is_suspect }
 import ./graph { Graph }
@@ -19,6 +21,7 @@ pub type Dating {
   pub readonly runs: List<Run>,  // all that the log names, in order
   pub readonly contradictions: List<Contradiction>,
   contradiction_numbers: Map<Run, Int>,
+  anchored: Set<Run>,
   graph: Graph,
   earliest: Search,
   latest: Search,
@@ -37,6 +40,10 @@ pub type Dating {
   claim every run, _ in @contradiction_numbers { @earliest.avoids(run) and @latest.avoids(run) }
   claim every run, number in @contradiction_numbers {
     1 <= number <= @contradictions.size and passes_through(@contradictions[number - 1].links, run)
+  }
+
+  claim every links: List<Link>, at: Stamp {
+    if is_usable(@log, @contradictions, links, at) { @anchored.has(at.run) }
   }
 
 // A log that could be true is never called contradictory.
@@ -58,6 +65,7 @@ pub fn Dating.of(log: Logbook) -> Dating {
     for run in contradiction.runs() { contradiction_numbers[run] = index + 1 }
   }
 
+  anchored = anchored_runs(log, found)
   earliest = tightest_chains(graph, :to_epoch)
   latest = tightest_chains(graph, :from_epoch)
   Dating {
@@ -65,6 +73,7 @@ pub fn Dating.of(log: Logbook) -> Dating {
     runs,
     contradictions: found,
     contradiction_numbers,
+    anchored,
     graph,
     earliest,
     latest,
@@ -130,9 +139,16 @@ pub fn Dating.verdict(self, at: Stamp) -> Verdict {
       and passes_through(@contradictions[number - 1].links, at.run)
   }
 
+  // A stamp is dated exactly when a usable chain reaches it.
+  claim if result is :dated(range) { is_usable(@log, @contradictions, range.latest_chain, at) }
+  claim every links: List<Link> {
+    if is_usable(@log, @contradictions, links, at) { result is :dated(_) }
+  }
+
   if @contradiction_numbers.get(at.run) is some(number) { return :contradicted(number) }
+  if not @anchored.has(at.run) { return :unanchored }
   node = @graph.node(:tick(at))
-  earliest_chain = @earliest.chain(@graph, @graph.epoch(), node) else return :unanchored
+  earliest_chain = @earliest.chain(@graph, @graph.epoch(), node) else panic("the run is anchored")
   latest_chain = @latest.chain(@graph, @graph.epoch(), node) else panic("notes lead both ways")
   range = DateRange.of(at, earliest_chain, latest_chain, @graph.limits)
   :dated(range else panic("a path's links join up"))
