@@ -23,10 +23,51 @@ pub BadLine is Shown {
   fn text(self) -> Text { "line {@line}: {@problem.message}" }
 }
 
+spec fn limits_on(line: Str) -> Limits? { parse_limits(line.words().list()) }
+
+spec fn record_on(line: Str) -> Record? {
+  parse_record(line.words().list()) catch _ { none }
+}
+
+// Whatever the line says is in the log.
+spec fn Logbook.has_line(self, number: Int, line: Str) -> Bool {
+  (limits_on(line) is none or limits_on(line) == @limits) and match record_on(line) {
+    some(:reading(reading)) => @readings.has(reading)
+    some(:note(note)) => any cited in @notes { cited.line == number and cited.note == note }
+    none => true
+  }
+}
+
 pub fn parse(text: Str) -> Logbook {
+  spec rows = text.trim_prefix("\u{feff}").lines()
+
+  // The text states the log's limits, and a note's number is that of a line that says it.
+  claim if succeeds {
+    any row in rows { limits_on(row) == result.limits }
+  }
+
+  claim if succeeds {
+    every cited in result.notes {
+      1 <= cited.line <= rows.size and record_on(rows[cited.line - 1]) == Record.note(cited.note)
+    }
+  }
+
+  // No line is left out.
+  claim if succeeds {
+    every index, row in rows { result.has_line(index + 1, row) }
+  }
+
   lines = text.trim_prefix("\u{feff}").lines()
   var logbook: Logbook? = none
   for index, line in lines {
+    invariant every done in 0..index {
+      if logbook is some(started) {
+        started.has_line(done + 1, lines[done])
+      } else {
+        limits_on(lines[done]) is none and record_on(lines[done]) is none
+      }
+    }
+
     words = line.words().list()
     if words.is_empty() or words[0].starts_with("#") { continue }
     {
