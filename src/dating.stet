@@ -8,7 +8,8 @@ import ./logbook { Logbook }
 import ./records { Run, Stamp }
 import ./search { Direction, Search }
 import ./truth {
-  History, all_from, boots_are_in_order, keeps_limits, links_hold, passes_through, shows, stays_out,
+  History, all_from, boots_are_in_order, keeps_limits, links_hold, names, passes_through, shows,
+  stays_out,
 }
 
 pub type Verdict =
@@ -93,7 +94,11 @@ fn tightest_chains(graph: Graph, direction: Direction) -> Search {
 }
 
 // Whether the stamp is in the log, or is counter 0 of one of its runs.
-pub fn Dating.knows(self, at: Stamp) -> Bool { @graph.find(at) is not none }
+pub fn Dating.knows(self, at: Stamp) -> Bool {
+  claim result == names(@log, at)
+
+  @graph.find(at) is not none
+}
 
 pub fn Dating.verdict(self, at: Stamp) -> Verdict {
   require @knows(at)

@@ -3,7 +3,7 @@
 import ./chain { BootOrder, Link, Point }
 import ./logbook { Logbook }
 import ./records { Limits, Run, Stamp }
-import ./truth { is_from, names, touches }
+import ./truth { is_from, is_written, names, touches }
 
 // A position in the graph's stamps. The epoch comes after them all.
 pub type Node = Int
@@ -25,6 +25,12 @@ pub type Graph {
   claim every stamp in @stamps { names(@log, stamp) }
   claim every edge in @note_edges { is_from(@log, edge.link) }
 
+  // And no stamp is left out.
+  claim @stamps.is_sorted()
+  claim every stamp: Stamp {
+    if names(@log, stamp) { @stamps.has(stamp) }
+  }
+
 pub fn Graph.of(log: Logbook) -> Graph {
   claim result.log == log
 
@@ -40,7 +46,37 @@ pub fn Graph.of(log: Logbook) -> Graph {
 }
 
 fn sorted_stamps(log: Logbook) -> List<Stamp> {
+  claim result.is_sorted()
   claim every stamp in result { names(log, stamp) }
+  claim every stamp: Stamp {
+    if names(log, stamp) { result.has(stamp) }
+  }
+
+  var stamps = written_stamps(log)
+  boots = boots_of(stamps)
+  prove every boot in boots { names(log, boot) }
+  prove every stamp: Stamp {
+    if names(log, stamp) { stamps.has(stamp) or boots.has(stamp) }
+  }
+
+  stamps.extend(boots)
+  prove every stamp in stamps { names(log, stamp) }
+  prove every stamp: Stamp {
+    if names(log, stamp) { stamps.has(stamp) }
+  }
+
+  stamps.sort()
+  prove every stamp in stamps { names(log, stamp) }
+  prove every stamp: Stamp {
+    if names(log, stamp) { stamps.has(stamp) }
+  }
+
+  stamps.dedup()
+  stamps
+}
+
+fn written_stamps(log: Logbook) -> List<Stamp> {
+  claim every stamp: Stamp { result.has(stamp) == is_written(log, stamp) }
 
   var stamps = log.readings.map(reading => reading.at)
   for cited in log.notes {
@@ -50,10 +86,17 @@ fn sorted_stamps(log: Logbook) -> List<Stamp> {
     }
   }
 
-  for run in Set.of(stamps.map(stamp => stamp.run)) { stamps.push(run.at(0)) }
-  stamps.sort()
-  stamps.dedup()
   stamps
+}
+
+fn boots_of(stamps: [Stamp]) -> List<Stamp> {
+  claim every boot in result {
+    boot.counter == 0 and any stamp in stamps { stamp.run == boot.run }
+  }
+
+  claim every stamp in stamps { result.has(stamp.run.at(0)) }
+
+  Set.of(stamps.map(stamp => stamp.run)).map(run => run.at(0))
 }
 
 fn tracks_of(stamps: [Stamp]) -> List<Track> {
@@ -75,6 +118,8 @@ pub fn Graph.node_count(self) -> Int { @stamps.size + 1 }
 
 // There's a node for each stamp in the log, and for the boot of each of its runs.
 pub fn Graph.find(self, stamp: Stamp) -> Node? {
+  claim (result is not none) == names(@log, stamp)
+
   node = @stamps.partition_point(other => other < stamp)
   if @stamps.get(node) == stamp { node } else { none }
 }
