@@ -1,0 +1,125 @@
+// A slow model of dating, which is Floyd-Warshall over every pair of ticks of three loggers with
+// two boots each. Its limits are so loose that generated notes often agree.
+import ./records { Run, Stamp }
+
+pub const slow_tick = 1_333_334
+const fast_tick = 800_000
+const limits_line = "limits drift_ppm=250000 delay_ms=700 fix_error_ms=300"
+
+// Each stamp has a slot, and the epoch comes after them.
+pub const model_epoch = 24
+pub type Slot = Int where 0 <= it < model_epoch
+
+pub fn stamp_in(slot: Int) -> Stamp {
+  Run { logger: u32(slot / 8), boot: u32(slot / 4 % 2) }.at(u32(slot % 4 * 4))
+}
+
+pub type SmallTime = Int where 0 <= it <= 20
+
+// A line of a log.
+pub type Sketch = fix(Slot, SmallTime) | encounter(Slot, Slot) | reading(Slot, u8) | other(Filler)
+pub type Filler = blank | comment | limits
+
+pub fn Sketch.text(self) -> Text {
+  match self {
+    :fix(at, seconds) => "fix {stamp_in(at)} 1970-01-01T00:00:{Int(seconds).zero_pad(2)}.000Z"
+    :encounter(heard, sent) => "encounter {stamp_in(heard)} heard {stamp_in(sent)}"
+    :reading(at, value) => "reading {stamp_in(at)} {value}"
+    :other(:blank) => ""
+    :other(:comment) => "# fix 0/0@0 1970-01-01T00:00:00Z"
+    :other(:limits) => limits_line
+  }
+}
+
+// The runs that a note involves.
+pub fn Sketch.runs(self) -> List<Run> {
+  match self {
+    :fix(at, _) => [stamp_in(at).run]
+    :encounter(heard, sent) => [stamp_in(heard).run, stamp_in(sent).run]
+    :reading(_, _) | :other(_) => []
+  }
+}
+
+// A log's lines: the limits, what was drawn, and then a reading in every slot.
+pub fn sketch_log(drawn: [Sketch]) -> List<Sketch> {
+  // A log in which a logger hears itself is refused as it's read.
+  allowed = drawn.filter(sketch => not (sketch.runs() is [a, b] and a.logger == b.logger))
+  readings = List.filled_by(model_epoch, slot => Sketch.reading(slot, 0))
+  [Sketch.other(:limits)] + allowed + readings
+}
+
+pub fn log_text(sketches: [Sketch]) -> Text { sketches.map(sketch => sketch.text()).join("\n") }
+
+pub fn avoiding(sketches: [Sketch], suspects: [Run]) -> List<Sketch> {
+  sketches.filter(sketch => not sketch.runs().any(run => suspects.has(run)))
+}
+
+// The most by which `to` can follow `from`, in microseconds.
+pub data Bound { from: Int, to: Int, most: Int }
+
+pub fn Sketch.bounds(self) -> List<Bound> {
+  match self {
+    :fix(at, seconds) => [
+      Bound { from: model_epoch, to: at, most: seconds * 1_000_000 + 300_000 },
+      Bound { from: at, to: model_epoch, most: slow_tick + 300_000 - seconds * 1_000_000 },
+    ]
+    :encounter(heard, sent) => [
+      Bound { from: sent, to: heard, most: slow_tick + 700_000 },
+      Bound { from: heard, to: sent, most: slow_tick },
+    ]
+    :reading(_, _) | :other(_) => []
+  }
+}
+
+pub fn clock_bound(from: Int, to: Int) -> Bound {
+  ticks = Int(stamp_in(to).counter) - Int(stamp_in(from).counter)
+  Bound { from, to, most: max(ticks * slow_tick, ticks * fast_tick) }
+}
+
+// most[a][b] is the most by which b can follow a.
+pub type Model { most: List<List<Int?>> }
+
+fn Model.limit(edit self, from: Int, to: Int, bound: Int) {
+  @most[from][to] = min(@most[from][to] else bound, bound)
+}
+
+pub fn Model.of(sketches: [Sketch], orders_boots: Bool) -> Model {
+  unknown: List<Int?> = List.filled(model_epoch + 1, none)
+  var model = Model { most: List.filled(model_epoch + 1, unknown) }
+  for a in 0..model_epoch {
+    for b in 0..model_epoch {
+      (from, to) = (stamp_in(a).run, stamp_in(b).run)
+      if from == to { model.limit(a, b, clock_bound(a, b).most) }
+      if orders_boots and from.logger == to.logger and from.boot > to.boot { model.limit(a, b, 0) }
+    }
+  }
+
+  for bound in sketches.flat_map(sketch => sketch.bounds()) {
+    model.limit(bound.from, bound.to, bound.most)
+  }
+
+  for via in 0..=model_epoch {
+    for a in 0..=model_epoch {
+      first = model.most[a][via] else continue
+      for b in 0..=model_epoch {
+        model.limit(a, b, first + (model.most[via][b] else continue))
+      }
+    }
+  }
+
+  model
+}
+
+// The earliest and latest seconds since 1970.
+pub fn Model.range(self, slot: Int) -> (Int, Int)? {
+  (back, out) = (try @most[slot][model_epoch], try @most[model_epoch][slot])
+  ((-back).floor_div(1_000_000), (out + slow_tick).ceil_div(1_000_000))
+}
+
+pub fn could_be_true(sketches: [Sketch]) -> Bool {
+  for node, row in Model.of(sketches, orders_boots: true).most {
+    if row[node] is some(bound) and bound < 0 { return false }
+  }
+
+  true
+}
