@@ -50,8 +50,13 @@ pub fn sketch_log(drawn: [Sketch]) -> List<Sketch> {
 
 pub fn log_text(sketches: [Sketch]) -> Text { sketches.map(sketch => sketch.text()).join("\n") }
 
+// Blanks out the notes that involve these runs. The other lines keep their numbers.
 pub fn avoiding(sketches: [Sketch], suspects: [Run]) -> List<Sketch> {
-  sketches.filter(sketch => not sketch.runs().any(run => suspects.has(run)))
+  sketches.map(sketch => if sketch.runs().any(run => suspects.has(run)) {
+    Sketch.other(:blank)
+  } else {
+    sketch
+  })
 }
 
 // The most by which `to` can follow `from`, in microseconds.

@@ -1,0 +1,136 @@
+// These tests read a generated log's report as a user would, and check its words against the model.
+import ./logbook
+import ./model {
+  Model, Sketch, avoiding, could_be_true, log_text, model_epoch, sketch_log, stamp_in,
+}
+import ./printed { iso, section, take_step }
+import ./records { Run }
+
+const runs: List<Run> = List.filled_by(model_epoch / 4, index => stamp_in(index * 4).run)
+
+// A printed contradiction, as followed by hand.
+data Cycle { excess_micros: Int, runs: List<Run> }
+
+fn follow_cycle(sketches: [Sketch], steps: [Text], start: Int) -> Cycle? {
+  var cycle = Cycle { excess_micros: 0, runs: [] }, at = start
+  for step in steps {
+    (out, _) = try take_step(sketches, step, at)
+    cycle.excess_micros -= out.most
+    at = out.to
+    if at != model_epoch { cycle.runs.push(stamp_in(at).run) }
+  }
+
+  if at == start { cycle } else { none }
+}
+
+// Each contradiction's steps have to lead back to their start, and be out by as much as it says.
+fn checked_cycles(sketches: [Sketch], report: Str) -> List<Cycle> {
+  var cycles = List<Cycle>()
+  for line in report.lines().filter(line => line.starts_with("Contradiction ")) {
+    seconds = line.words().get(5) else panic("the heading has a number of seconds")
+    expect line
+      == "Contradiction {cycles.size + 1}: these disagree by {seconds} s more than the limits allow"
+    (whole, fraction) = seconds.cut('.')
+    micros = "{whole}{(fraction else "").pad_end(6, '0')}".to_int() else panic("that's a number")
+    expect micros > 0
+
+    steps = section(report, line)
+    followed = List.filled_by(model_epoch + 1, start => follow_cycle(sketches, steps, start))
+    cycle = followed.filter_map(cycle => cycle).first_where(cycle => cycle.excess_micros == micros)
+    cycles.push(cycle else panic("the steps of \"{line}\" don't add up"))
+  }
+
+  cycles
+}
+
+// Checks that a chain such as 5>4>3 leads from a fix to the run, and returns the range that its
+// lines would give by themselves.
+fn checked_chain(trusted: [Sketch], chain: Str, slot: Int) -> (Int, Int)? {
+  notes = chain.split('>').map(line => trusted[(line.to_int() else panic("it's a number")) - 1])
+  expect notes[0] is :fix(_, _)
+
+  var run = notes[0].runs()[0]
+  for note in notes[1..] {
+    expect note is :encounter(_, _) and note.runs().has(run)
+    run = note.runs().first_where(other => other != run) else panic("it has two runs")
+  }
+
+  expect run == stamp_in(slot).run
+  Model.of(notes, orders_boots: false).range(slot)
+}
+
+// What the model makes of a log, once the printed contradictions are set aside.
+data Expected { cycles: List<Cycle>, trusted: List<Sketch>, model: Model }
+
+fn Expected.check_verdict(self, text: Str, slot: Int) {
+  if @cycles.find_where(cycle => cycle.runs.has(stamp_in(slot).run)) is some(index) {
+    expect text == "no date: its run is in contradiction {index + 1}"
+    return
+  }
+
+  (earliest, latest) = @model.range(slot) else {
+    expect text == "no date: no usable chain of notes reaches a satellite fix"
+    return
+  }
+
+  expect text.starts_with("{iso(earliest)} to {iso(latest)}  ")
+  (first, second) = match text.words().list()[3..] {
+    ["chain", both] => (both, both)
+    ["chains", first, "and", second] if first != second => (first, second)
+    else => panic("there's no chain in \"{text}\"")
+  }
+
+  expect checked_chain(@trusted, first, slot)?.0 == earliest
+  expect checked_chain(@trusted, second, slot)?.1 == latest
+}
+
+// Each line has to be a label, and then the verdict for a slot.
+fn Expected.check_section(self, lines: [Text], rows: [(Text, Int)]) {
+  expect lines.size == rows.size
+  for index, (label, slot) in rows {
+    expect lines[index].starts_with("{label}  ")
+    @check_verdict(lines[index].trim_prefix("{label}  "), slot)
+  }
+}
+
+fn printed_report(text: Str) -> Text {
+  log = logbook.parse(text)
+  var output = List<u8>()
+  write(log, Dating.of(log), piece => output.extend(piece))
+  output.into_text() else panic("a report is text")
+}
+
+test "every date, chain, contradiction and count in a report bears checking" (drawn: List<Sketch>) {
+  sketches = sketch_log(drawn)
+  report = printed_report(log_text(sketches))
+  cycles = checked_cycles(sketches, report)
+  expect cycles.is_empty() == could_be_true(sketches)
+
+  trusted = avoiding(sketches, cycles.flat_map(cycle => cycle.runs))
+  expect could_be_true(trusted)
+  expected = Expected { cycles, trusted, model: Model.of(trusted, orders_boots: false) }
+
+  readings = sketches.filter_map(sketch => if sketch is :reading(slot, value) {
+    ("{stamp_in(slot)}  {value}", Int(slot))
+  } else {
+    none
+  })
+
+  expected.check_section(section(report, "Readings\n"), readings)
+
+  boots = List.filled_by(runs.size, index => ("{runs[index]}", index * 4))
+  dated = boots.filter(((_, slot)) => expected.model.range(slot) is not none)
+  expected.check_section(section(report, "When each run began"), dated)
+  expected.check_section(
+    section(report, "Runs that can't be dated"),
+    boots.filter(boot => not dated.has(boot)),
+  )
+
+  dated_readings = readings.count(((_, slot)) => expected.model.range(slot) is not none)
+  expect report.starts_with("""
+    Readings dated: {dated_readings} of {readings.size}
+    Runs dated: {dated.size} of {runs.size}
+    Contradictions: {cycles.size}
+
+    """)
+}
