@@ -1,0 +1,56 @@
+// These tests follow a generated log's explanations by hand, with the model's arithmetic.
+import ./logbook
+import ./model { Sketch, log_text, model_epoch, sketch_log, slow_tick, stamp_in }
+import ./printed { iso, section, take_step }
+import ./report
+
+type End = earliest | latest
+
+// Checks each step from a fix to the slot, and returns the bound that they come to.
+fn End.follow(self, sketches: [Sketch], output: Str, slot: Int) -> Int {
+  var at = model_epoch, micros = 0
+  for line in section(output, "The {@name} that each counter was reached") {
+    words = line.words().list()
+    step = words[2..].join(" ")
+    (out, some(back)) = take_step(sketches, step, at) else panic("\"{step}\" doesn't follow")
+    at = out.to
+    micros += if self is :earliest { -back } else { out.most }
+    seconds = if self is :earliest {
+      micros.floor_div(1_000_000)
+    } else {
+      micros.ceil_div(1_000_000)
+    }
+
+    expect words[0] == iso(seconds) and words[1] == "{stamp_in(at)}"
+  }
+
+  expect at == slot
+  micros
+}
+
+test "an explanation agrees with the report, and its steps add up to its range" (
+  drawn: List<Sketch>,
+) {
+  sketches = sketch_log(drawn)
+  log = logbook.parse(log_text(sketches))
+  dating = Dating.of(log)
+  var printed = List<u8>()
+  report.write(log, dating, piece => printed.extend(piece))
+
+  for slot in 0..model_epoch {
+    output = explain(dating, stamp_in(slot))
+    verdict = output.lines()[0].strip_prefix("{stamp_in(slot)}  ") else panic("the stamp is first")
+    expect printed.contains("\n  {stamp_in(slot)}  0  {verdict}\n")
+
+    if verdict.strip_prefix("no date: its run is in contradiction ") is some(number) {
+      (_, some(details)) = output.cut_text("\n\n") else panic("the contradiction is given")
+      expect details.starts_with("Contradiction {number}: ") and printed.contains("\n{details}\n")
+    } else if verdict.starts_with("no date") {
+      expect output.lines().size == 1
+    } else {
+      earliest = End.earliest.follow(sketches, output, slot).floor_div(1_000_000)
+      latest = (End.latest.follow(sketches, output, slot) + slow_tick).ceil_div(1_000_000)
+      expect verdict.starts_with("{iso(earliest)} to {iso(latest)}  ")
+    }
+  }
+}
