@@ -1,5 +1,7 @@
 // These tests run the real main on a simulated machine.
+import time
 import server/scenarios { CommandResult, run_command }
+import ./printed { section }
 
 const ridge_log: Str = embed "../examples/ridge.log"
 
@@ -113,6 +115,33 @@ test "a simulated season can be dated, or tried against the truth" with scenario
     expect outcome.exit_code == 0 and outcome.stdout.contains("outside the range: 0\n")
     expect run_command("trial {options} --bad-clocks 1").exit_code == 1
     expect run_command("trial {options} --bad-clocks 4").exit_code == 2
+  })
+}
+
+test "the printed ranges of a simulated season hold the true times" (seed: u16) with scenarios {
+  season =
+    forest.simulate(Plan { seed, loggers: 4, days: 4, receivers: 4, fix_hours: 12, run_hours: 12 })
+  options = "--seed {seed} --loggers 4 --days 4 --receivers 4 --fix-hours 12 --run-hours 12"
+  with_tool(() => {
+    log = run_command("simulate {options}").stdout
+    outcome = run_command("date -", input: log)
+    expect outcome.exit_code == 0
+
+    rows = section(outcome.stdout, "Readings\n").map(row => row.words().map(word => copy word))
+    expect rows.map(row => "reading {row[0]} {row[1]}")
+      == log.lines().filter(line => line.starts_with("reading ")).map(line => copy line)
+
+    for row in rows {
+      [stamp, _, earliest, "to", latest, ..] = row else {
+        expect row[2..].join(" ") == "no date: no usable chain of notes reaches a satellite fix"
+        continue
+      }
+
+      at = Stamp.parse(stamp) else panic("a row begins with a stamp")
+      true_time = season.true_times.get(at) else panic("each reading has a true time")
+      expect time.parse(earliest) is some(from) and from <= true_time
+      expect time.parse(latest) is some(to) and true_time <= to
+    }
   })
 }
 
