@@ -54,3 +54,13 @@ test "boots are still compared when one between them is set aside" {
     "fix 1/3@0 2027-01-01T00:00:00Z",
   ]) == [[2, 5], [3, 4]]
 }
+
+test "a run that's in one contradiction takes no more of its neighbors down" {
+  found = contradicting([
+    "encounter 1/1@0 heard 2/1@0",
+    "encounter 1/1@900 heard 2/1@100",
+    "encounter 1/1@5000 heard 3/1@0",
+    "encounter 1/1@5900 heard 3/1@100",
+  ])
+  expect found == [[2, 3]] or found == [[4, 5]]
+}

@@ -64,6 +64,7 @@ test "verdicts match the model's, and ranges are as narrow" (drawn: List<Sketch>
   for found in dating.contradictions { expect not could_be_true(cited(sketches, found.links)) }
 
   suspects = dating.contradictions.flat_map(found => found.runs().keys())
+  expect Set.of(suspects).size == suspects.size  // No run is blamed twice.
   trusted = avoiding(sketches, suspects)
   expect could_be_true(trusted)
 
