@@ -27,6 +27,8 @@
   and `trial` counts such readings as still in the forest if a logger holds them, and else as lost.
 - Simulated seasons begin on 2027-01-01, on a grid where each site hears up to four others.
 - Times are UTC without leap seconds. For a season that has one, add 1000 to `fix_error_ms`.
+- A fix's time is read to the microsecond, and finer digits are dropped. Second 60 is read as the
+  start of the next minute.
 - Ranges are rounded outward to whole seconds. A bound beyond the calendar prints as
   `before-year-0` or `after-year-9999`.
 - A reading's value is any one word with no control characters. A repeated reading is reported again.

@@ -44,30 +44,62 @@ date another. Delete the line that you distrust, and date the log again. A false
 contradicts can't be noticed.
 
 ## How far to trust it
-Proved, with "true" as [src/truth.stet](src/truth.stet) defines it:
-- If the notes on a range's chains are true and their clocks keep the drift limit, the true time is
-  inside the range. That holds however long the power was off between boots.
-- Both ends of every range come from a chain that starts at a satellite fix.
-- The notes, clocks and boot order on a contradiction's chain can't all be right.
-- Booting gives a logger a higher boot number, and keeps its waiting records.
-- A batch is a logger's oldest records, and a receipt drops none beyond the number that it gives.
+### Proved of the dates
+"True" is as [src/truth.stet](src/truth.stet) defines it, in whole microseconds.
+- If a log's notes are true and its clocks keep its drift limit, the true time is inside each range.
+  It's enough that the notes and clocks on that range's own chains are. That holds however long the
+  power was off between boots.
+- A log whose notes, clocks and order of boots could all be right has no contradiction. The notes,
+  clocks and boot order on a contradiction's chain can't all be right.
+- Ranges and contradictions use the limits that the log states. Each note that they cite is in the
+  log, on the line that they give.
+- Both ends of every range come from an unbroken chain that starts at a satellite fix. It passes
+  from one run to another only by a note, so two boots are never taken for one run.
+- No range's chain passes through a run that's on a contradiction's chain. Each stamp of such a run,
+  and no other, is referred to a contradiction that its run is in.
+- Any other stamp is called unanchored only if no chain of the log's notes reaches it from a fix
+  without passing through such a run.
+- Reading a log leaves out no reading or note, and every stamp in it can be looked up.
 
-Checked on every call: each chain that the search finds has to join up, and a contradiction's has to
-add up to an impossibility. Otherwise the program panics.
+These proofs stop at the log's lines on one side, and at each stamp's verdict on the other. What the
+words of one line mean, and all that's printed, are only tested.
 
-Only tested:
-- The search notices whenever the notes contradict each other, dates every run that it should and no
-  other, and finds the narrowest ranges that its bounds allow. It's compared with a slow model.
-- No record is lost on its way to the station, with packets lost, repeated and reordered, and
-  loggers rebooting.
-- Reading the log, printing the report with every reading in it, and the simulator.
+They also cover only the calls that return, and lean on these checks, which are made on every call.
+If one fails, the program panics and gives no date.
+- The search has to find both chains for each stamp of an anchored run.
+- Each chain has to join up, and a range's can't use the order of boots.
+- A contradiction's chain has to add up to an impossibility.
+
+### Proved of the loggers
+- Booting gives a logger a higher boot number, and keeps its waiting records. Nothing lowers that
+  number, and each reading, fix, encounter and beacon carries the current one.
+- Whatever a logger has put in its outbox is at the station, or is still waiting at some logger.
+  That holds for any number of loggers, with reboots, and with packets lost, repeated and reordered.
+
+That proof is of the real logger and station on the radio of [src/network.stet](src/network.stet),
+and not of the simulated forest. It supposes that no packet is altered or forged, and that the power
+fails between a logger's steps. It doesn't say that a record ever arrives.
+
+### Only tested
+- The search notices whenever the notes contradict each other, blames no run twice, and finds the
+  narrowest ranges that its bounds allow. It's compared with a slow model, on generated logs of six
+  runs. It also ends, and passes the checks above.
+- What `date` and `explain` print. For those logs, the tests read the text back, follow each chain
+  and contradiction by its line numbers, and compare every date and count with the model. They check
+  that every reading is there, in order. For simulated seasons, they compare the printed ranges with
+  the true times.
+- How a line's stamps, times and limits are read, and which lines are refused.
+- Loggers take their readings and notes when they should, and every record reaches the station once
+  the radio works.
+- The simulator, and `trial`, which fails on a range that misses or a reading that's lost.
 
 ## The code
 | In src/ | |
 |-|-|
 | logger, station, outbox, radio | the rules that each node follows |
+| network | those nodes on a hostile radio, for the proof that nothing is lost |
 | forest, crystal, trial | the simulated network, power and clocks, and marking against them |
 | records, logbook | what's recorded, and the log's text |
-| graph, search, contradictions, dating | finding chains |
+| graph, search, anchors, contradictions, dating | finding chains |
 | chain, evidence, truth | the proved arithmetic that turns chains into dates |
 | report, explanation, main | the command |
