@@ -93,6 +93,7 @@ fn clock_bound(run: Run, from: Counter, to: Counter, limits: Limits) -> i128 {
     if from <= to {
       ticks_take_time(limits, Int(to) - Int(from), passed)
     } else {
+      // Going backward, the most that passes is minus the least that those ticks take.
       ticks_take_time(limits, Int(from) - Int(to), -passed)
     }
   }

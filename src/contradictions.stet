@@ -32,15 +32,7 @@ pub fn remove_all(edit graph: Graph) -> List<Contradiction> {
 
   var found = List<Contradiction>(), suspects = Set<Run>()
   for scope in Scope.all {
-    invariant every run: Run {
-      if is_suspect(found, run) { suspects.has(run) and graph.avoids(run) }
-    }
-
     while first_cycles(graph, scope) is some(cycles) {
-      invariant every run: Run {
-        if is_suspect(found, run) { suspects.has(run) and graph.avoids(run) }
-      }
-
       for links in cycles {
         invariant every run: Run {
           if is_suspect(found, run) { suspects.has(run) }

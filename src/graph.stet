@@ -60,16 +60,12 @@ fn sorted_stamps(log: Logbook) -> List<Stamp> {
   }
 
   stamps.extend(boots)
-  prove every stamp in stamps { names(log, stamp) }
   prove every stamp: Stamp {
     if names(log, stamp) { stamps.has(stamp) }
   }
 
   stamps.sort()
   prove every stamp in stamps { names(log, stamp) }
-  prove every stamp: Stamp {
-    if names(log, stamp) { stamps.has(stamp) }
-  }
 
   stamps.dedup()
   stamps

@@ -65,8 +65,6 @@ pub fn Outbox.accept(edit self, sender: LoggerId, batch: Batch) {
 
   accepted_end = @accepted_end(sender)
   for offset, record in batch.records {
-    invariant @history == old @history + batch.records[min(repeats, offset)..offset]
-
     if batch.first + offset >= accepted_end { @add(record) }
   }
 

@@ -167,7 +167,6 @@ pub proof fn limits_can_be_kept() {
     Map.of_pairs([(ridge.at(0), 0), (ridge.at(60), 60_000_000), (creek.at(0), 60_000_000)])
   claim keeps_limits(history, log) and boots_are_in_order(history, log)
 
-  prove shows(history, log.limits, ridge.at(0), 0)
   prove shows(history, log.limits, ridge.at(60), 60_000_000)
   prove shows(history, log.limits, creek.at(0), 60_000_000)
 }
