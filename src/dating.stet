@@ -61,11 +61,7 @@ pub fn Dating.of(log: Logbook) -> Dating {
   var graph = Graph.of(log)
   runs = graph.tracks.map(track => track.run)
   found = contradictions.remove_all(edit graph)
-  var contradiction_numbers = Map<Run, Int>()
-  for index, contradiction in found {
-    for run in contradiction.runs() { contradiction_numbers[run] = index + 1 }
-  }
-
+  contradiction_numbers = number_runs(found)
   anchored = anchored_runs(log, found)
   earliest = tightest_chains(graph, :to_epoch)
   latest = tightest_chains(graph, :from_epoch)
@@ -79,6 +75,23 @@ pub fn Dating.of(log: Logbook) -> Dating {
     earliest,
     latest,
   }
+}
+
+fn number_runs(found: [Contradiction]) -> Map<Run, Int> {
+  claim every run: Run {
+    if is_suspect(found, run) { result.has(run) }
+  }
+
+  claim every run, number in result {
+    1 <= number <= found.size and passes_through(found[number - 1].links, run)
+  }
+
+  var numbers = Map<Run, Int>()
+  for index, contradiction in found {
+    for run in contradiction.runs() { numbers[run] = index + 1 }
+  }
+
+  numbers
 }
 
 // The reboot edges are left out, so that no date passes from one boot to the next.
