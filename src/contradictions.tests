@@ -17,6 +17,14 @@ test "a clock may drift up to its limit and no further" {
   expect contradicting([first, "fix 1/1@{each(86_390, 86_410)} 2027-01-02T00:00:00Z"]) == [[2, 3]]
 }
 
+test "the limit is as strict over a hundred days" {
+  // That's 864 seconds, and a tick.
+  first = "fix 1/1@0 2027-01-01T00:00:00Z"
+  expect contradicting([first, "fix 1/1@{each(8_639_136, 8_640_864)} 2027-04-11T00:00:00Z"]) == []
+  too_far = each(8_639_128, 8_639_134, 8_640_866)
+  expect contradicting([first, "fix 1/1@{too_far} 2027-04-11T00:00:00Z"]) == [[2, 3]]
+}
+
 test "fixes contradict each other through an encounter" {
   expect contradicting([
     "fix 1/1@0 2027-01-01T00:00:00Z",
