@@ -98,6 +98,10 @@ fn clock_bound(run: Run, from: Counter, to: Counter, limits: Limits) -> i128 {
     }
   }
 
+  // However long the run, rounding allows it less than 10 ms more than the drift limit does.
+  spec rate = 1_000_000 + if from <= to { -limits.drift_ppm } else { limits.drift_ppm }
+  claim (result - 10_000) * rate < (Int(to) - Int(from)) * 1_000_000_000_000
+
   most_elapsed(Int(to) - Int(from), limits)
 }
 

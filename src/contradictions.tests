@@ -1,9 +1,12 @@
+import time
 import ./chain { cited_lines }
 import ./logbook
+import ./records { Counter }
 
 // The lines that each contradiction cites. The first note is on line 2.
-fn contradicting(notes: [Str]) -> List<List<Int>> {
-  log = logbook.parse("limits drift_ppm=100 delay_ms=0 fix_error_ms=0\n{notes.join("\n")}")
+fn contradicting(notes: [Str], drift_ppm: Int = 100) -> List<List<Int>> {
+  limits = "limits drift_ppm={drift_ppm} delay_ms=0 fix_error_ms=0"
+  log = logbook.parse("{limits}\n{notes.join("\n")}")
   var graph = Graph.of(log)
   remove_all(edit graph).map(found => cited_lines(found.links).sorted()).sorted()
 }
@@ -23,6 +26,22 @@ test "the limit is as strict over a hundred days" {
   expect contradicting([first, "fix 1/1@{each(8_639_136, 8_640_864)} 2027-04-11T00:00:00Z"]) == []
   too_far = each(8_639_128, 8_639_134, 8_640_866)
   expect contradicting([first, "fix 1/1@{too_far} 2027-04-11T00:00:00Z"]) == [[2, 3]]
+}
+
+// A slower clock could run on beyond the last year that a fix can name.
+type ModestDrift = Int where 0 <= it <= 900_000
+
+test "any clock is held to its stated limit" (drift_ppm: ModestDrift, counter: Counter) {
+  // Each fix may come at either end of its tick.
+  longest = Int((i128(counter) + 1) * 1_000_000_000_000 / (1_000_000 - drift_ppm))
+  shortest = Int((i128(counter) * 1_000_000_000_000) / (1_000_000 + drift_ppm))
+    + 1
+    - 1_000_000_000_000 / (1_000_000 - drift_ppm)
+
+  micros = each(shortest - 10_000, shortest, longest, longest + 10_000)
+  second = "fix 1/1@{counter} {time.format(Moment.epoch() + 1us * micros)}"
+  found = contradicting(["fix 1/1@0 1970-01-01T00:00:00Z", second], drift_ppm)
+  expect found.is_empty() == (shortest <= micros <= longest)
 }
 
 test "fixes contradict each other through an encounter" {
