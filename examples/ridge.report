@@ -2,7 +2,7 @@ Readings dated: 1 of 3
 Runs dated: 3 of 6
 Contradictions: 1
 
-Contradiction 1: these disagree by 7137.413238 s more than the limits allow
+Contradiction 1: these disagree by 7137.416891 s more than the limits allow
   line 7: fix 4/1@0 2027-03-01T06:00:00.000Z
   the clock of 4/1 counted from 0 to 3600
   line 8: encounter 5/1@40 heard 4/1@3600

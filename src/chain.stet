@@ -1,5 +1,6 @@
 // A chain is an argument about time. Each link says how much later its end can be than its start,
-// so a chain's links add up to a bound on its two ends. Times here are exact microseconds.
+// so a chain's links add up to a bound on its two ends. Bounds are in picoseconds, since a tick's
+// length is rounded before it's multiplied, and a microsecond a tick comes to 30 seconds a year.
 import ./logbook { CitedNote }
 import ./records { Counter, Limits, Note, Run, Stamp }
 import ./truth {
@@ -44,30 +45,38 @@ fn target(note: Note) -> Point {
   }
 }
 
-pub const micros_per_second = 1_000_000
+pub const picos_per_micro = 1_000_000
+const picos_per_ms = 1_000_000_000
+const picos_per_second = 1_000_000_000_000
 const million = 1_000_000
 
-pub fn seconds_rounded_down(micros: i128) -> i128 { micros.floor_div(micros_per_second) }
-pub fn seconds_rounded_up(micros: i128) -> i128 { -seconds_rounded_down(-micros) }
+spec fn in_picos(micros: Int) -> Int { micros * picos_per_micro }
+
+spec fn picos_between(history: History, start: Point, end: Point) -> Int {
+  in_picos(time_of(history, end) - time_of(history, start))
+}
+
+pub fn seconds_rounded_down(picos: i128) -> i128 { picos.floor_div(picos_per_second) }
+pub fn seconds_rounded_up(picos: i128) -> i128 { -seconds_rounded_down(-picos) }
 
 // How long one count of a clock can really take, rounded outward.
 pub fn shortest_tick(limits: Limits) -> Int {
-  claim 0 < result <= 1_000_000 and result * (1_000_000 + limits.drift_ppm) <= 1_000_000_000_000
+  claim 0 < result and result * (1_000_000 + limits.drift_ppm) <= picos_per_second * 1_000_000
 
-  micros_per_second * million / (million + limits.drift_ppm)
+  picos_per_second * million / (million + limits.drift_ppm)
 }
 
 pub fn longest_tick(limits: Limits) -> Int {
-  claim 0 < result <= 1_000_000_000_000 <= result * (1_000_000 - limits.drift_ppm)
+  claim 0 < result <= picos_per_second * 1_000_000 <= result * (1_000_000 - limits.drift_ppm)
 
-  (micros_per_second * million).ceil_div(million - limits.drift_ppm)
+  (picos_per_second * million).ceil_div(million - limits.drift_ppm)
 }
 
 // An event comes at most one tick after its counter changes.
 pub proof fn event_follows_tick(limits: Limits, stamp: Stamp) {
   claim every history: History, time: Int {
     if shows(history, limits, stamp, time) {
-      0 <= time - tick_time(history, stamp) <= longest_tick(limits)
+      0 <= in_picos(time - tick_time(history, stamp)) <= longest_tick(limits)
     }
   }
 }
@@ -80,13 +89,13 @@ pub fn most_elapsed(ticks: Int, limits: Limits) -> i128 {
 // Stating this for plain numbers keeps the search for the next proof short.
 proof fn ticks_take_time(limits: Limits, ticks: Int, micros: Int) {
   require ticks >= 0 and is_within_drift(limits, ticks, micros)
-  claim ticks * shortest_tick(limits) <= micros <= ticks * longest_tick(limits)
+  claim ticks * shortest_tick(limits) <= in_picos(micros) <= ticks * longest_tick(limits)
 }
 
 fn clock_bound(run: Run, from: Counter, to: Counter, limits: Limits) -> i128 {
   claim every history: History {
     if holds(history, limits, :clock(run, from, to)) {
-      tick_time(history, run.at(to)) - tick_time(history, run.at(from)) <= result
+      in_picos(tick_time(history, run.at(to)) - tick_time(history, run.at(from))) <= result
     }
   } by {
     passed = tick_time(history, run.at(to)) - tick_time(history, run.at(from))
@@ -100,7 +109,7 @@ fn clock_bound(run: Run, from: Counter, to: Counter, limits: Limits) -> i128 {
 
   // However long the run, rounding allows it less than 10 ms more than the drift limit does.
   spec rate = 1_000_000 + if from <= to { -limits.drift_ppm } else { limits.drift_ppm }
-  claim (result - 10_000) * rate < (Int(to) - Int(from)) * 1_000_000_000_000
+  claim (result - in_picos(10_000)) * rate < in_picos((Int(to) - Int(from)) * 1_000_000_000_000)
 
   most_elapsed(Int(to) - Int(from), limits)
 }
@@ -111,7 +120,7 @@ data Gap { least: i128, most: i128 }
 fn gap(note: Note, limits: Limits) -> Gap {
   claim every history: History {
     if is_true(history, limits, note) {
-      result.least <= time_of(history, target(note)) - time_of(history, source(note)) <= result.most
+      result.least <= picos_between(history, source(note), target(note)) <= result.most
     }
   }
 
@@ -120,8 +129,8 @@ fn gap(note: Note, limits: Limits) -> Gap {
     :fix(fix) => {
       // The counter may have changed up to a tick before the fix.
       proof event_follows_tick(limits, fix.at)
-      time = i128(fix.time.micros())
-      error = i128(limits.fix_error_ms) * 1000
+      time = i128(fix.time.micros()) * picos_per_micro
+      error = i128(limits.fix_error_ms) * picos_per_ms
       Gap { least: time - error - tick, most: time + error }
     }
     :encounter(encounter) => {
@@ -130,7 +139,7 @@ fn gap(note: Note, limits: Limits) -> Gap {
 
       // One that's heard late in its tick gives the least.
       proof event_follows_tick(limits, encounter.heard)
-      Gap { least: -tick, most: tick + i128(limits.delay_ms) * 1000 }
+      Gap { least: -tick, most: tick + i128(limits.delay_ms) * picos_per_ms }
     }
   }
 }
@@ -138,9 +147,7 @@ fn gap(note: Note, limits: Limits) -> Gap {
 // The most by which the link's end can follow its start.
 pub fn Link.bound(self, limits: Limits) -> i128 {
   claim every history: History {
-    if holds(history, limits, self) {
-      time_of(history, @end()) - time_of(history, @start()) <= result
-    }
+    if holds(history, limits, self) { picos_between(history, @start(), @end()) <= result }
   }
 
   match self {
@@ -155,7 +162,7 @@ pub fn Link.bound(self, limits: Limits) -> i128 {
 pub fn total_bound(links: [Link], start: Point, end: Point, limits: Limits) -> i128? {
   claim every history: History {
     if result is some(most) and all_hold(history, limits, links) {
-      time_of(history, end) - time_of(history, start) <= most
+      picos_between(history, start, end) <= most
     }
   }
 
@@ -165,9 +172,7 @@ pub fn total_bound(links: [Link], start: Point, end: Point, limits: Limits) -> i
   for index, link in links {
     invariant joins(links[..index], start, reached)
     invariant every history: History {
-      if all_hold(history, limits, links) {
-        time_of(history, reached) - time_of(history, start) <= total
-      }
+      if all_hold(history, limits, links) { picos_between(history, start, reached) <= total }
     }
 
     if link.start() != reached { return none }

@@ -14,16 +14,16 @@ const encounter = CitedNote {
   note: :encounter(Encounter { heard: creek.at(7), sent: ridge.at(1000) }),
 }
 
-expect shortest_tick(limits) == 999_900 and longest_tick(limits) == 1_000_101
+expect shortest_tick(limits) == 999_900_009_999 and longest_tick(limits) == 1_000_100_010_002
 
 test "a chain adds up the drift, the delay, the fix's error and the ticks" {
   out: List<Link> = [:forward(fix), :clock(ridge, 0, 1000), :forward(encounter)]
   expect total_bound(out, :epoch, :tick(creek.at(7)), limits)
-    == i128(5_000_010_000 + 1_000_101_000 + 1_200_101)
+    == i128(5_000_010_000_000_000 + 1_000_100_010_002_000 + 1_200_100_010_002)
 
   back: List<Link> = [:backward(encounter), :clock(ridge, 1000, 0), :backward(fix)]
   expect total_bound(back, :tick(creek.at(7)), :epoch, limits)
-    == i128(1_000_101 - 999_900_000 - 4_998_989_899)
+    == i128(1_000_100_010_002 - 999_900_009_999_000 - 4_998_989_899_989_998)
 }
 
 test "links that don't join bound nothing" {

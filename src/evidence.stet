@@ -61,7 +61,7 @@ fn crosses_reboot(links: [Link]) -> Bool { links.any(link => link is :reboot(_))
 pub type Contradiction {
   pub readonly limits: Limits,
   pub readonly links: List<Link>,
-  pub readonly excess_micros: i128,  // by how much, after allowing for every limit
+  pub readonly excess_picos: i128,  // by how much, after allowing for every limit
 }
   // It's no false alarm: however things really went, one of these notes or clocks is wrong.
   claim every history: History { not all_hold(history, @limits, @links) }
@@ -74,7 +74,7 @@ pub fn Contradiction.of(take links: List<Link>, limits: Limits) -> Contradiction
   start = (try links.first()).start()
   total = try total_bound(links, start, start, limits)
   if total >= 0 { return none }
-  Contradiction { limits, links, excess_micros: -total }
+  Contradiction { limits, links, excess_picos: -total }
 }
 
 pub spec fn is_suspect(found: [Contradiction], run: Run) -> Bool {

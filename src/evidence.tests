@@ -50,7 +50,7 @@ fn two_fixes(seconds_apart: i32) -> List<Link> {
 
 test "fixes contradict each other only when a tick can't explain the gap" {
   expect Contradiction.of(two_fixes(101), exact) is none
-  expect Contradiction.of(two_fixes(102), exact)?.excess_micros == i128(1_000_000)
+  expect Contradiction.of(two_fixes(102), exact)?.excess_picos == i128(1_000_000_000_000)
   expect Contradiction.of(two_fixes(102), exact)?.runs() == Set.of([ridge])
   expect Contradiction.of(two_fixes(102)[1..], exact) is none
 }

@@ -18,20 +18,20 @@ pub fn explain(dating: Dating, at: Stamp) -> Text {
 }
 
 fn explain_earliest(links: [Link], limits: Limits) -> Text {
-  var text = "\nThe earliest that each counter was reached\n", micros = i128(0)
+  var text = "\nThe earliest that each counter was reached\n", picos = i128(0)
   for link in links.reversed() {
-    micros -= link.bound(limits)
-    text.add(step(seconds_rounded_down(micros), link.start(), link))
+    picos -= link.bound(limits)
+    text.add(step(seconds_rounded_down(picos), link.start(), link))
   }
 
   text
 }
 
 fn explain_latest(links: [Link], limits: Limits) -> Text {
-  var text = "\nThe latest that each counter was reached\n", micros = i128(0)
+  var text = "\nThe latest that each counter was reached\n", picos = i128(0)
   for link in links {
-    micros += link.bound(limits)
-    text.add(step(seconds_rounded_up(micros), link.end(), link))
+    picos += link.bound(limits)
+    text.add(step(seconds_rounded_up(picos), link.end(), link))
   }
 
   text

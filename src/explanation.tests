@@ -1,6 +1,6 @@
 // These tests follow a generated log's explanations by hand, with the model's arithmetic.
 import ./logbook
-import ./model { Sketch, log_text, model_epoch, sketch_log, slow_tick, stamp_in }
+import ./model { Sketch, log_text, model_epoch, one_second, sketch_log, slow_tick, stamp_in }
 import ./printed { iso, section, take_step }
 import ./report
 
@@ -8,24 +8,24 @@ type End = earliest | latest
 
 // Checks each step from a fix to the slot, and returns the bound that they come to.
 fn End.follow(self, sketches: [Sketch], output: Str, slot: Int) -> Int {
-  var at = model_epoch, micros = 0
+  var at = model_epoch, picos = 0
   for line in section(output, "The {@name} that each counter was reached") {
     words = line.words().list()
     step = words[2..].join(" ")
     (out, some(back)) = take_step(sketches, step, at) else panic("\"{step}\" doesn't follow")
     at = out.to
-    micros += if self is :earliest { -back } else { out.most }
+    picos += if self is :earliest { -back } else { out.most }
     seconds = if self is :earliest {
-      micros.floor_div(1_000_000)
+      picos.floor_div(one_second)
     } else {
-      micros.ceil_div(1_000_000)
+      picos.ceil_div(one_second)
     }
 
     expect words[0] == iso(seconds) and words[1] == "{stamp_in(at)}"
   }
 
   expect at == slot
-  micros
+  picos
 }
 
 test "an explanation agrees with the report, and its steps add up to its range" (
@@ -48,8 +48,8 @@ test "an explanation agrees with the report, and its steps add up to its range" 
     } else if verdict.starts_with("no date") {
       expect output.lines().size == 1
     } else {
-      earliest = End.earliest.follow(sketches, output, slot).floor_div(1_000_000)
-      latest = (End.latest.follow(sketches, output, slot) + slow_tick).ceil_div(1_000_000)
+      earliest = End.earliest.follow(sketches, output, slot).floor_div(one_second)
+      latest = (End.latest.follow(sketches, output, slot) + slow_tick).ceil_div(one_second)
       expect verdict.starts_with("{iso(earliest)} to {iso(latest)}  ")
     }
   }

@@ -2,8 +2,11 @@
 // two boots each. Its limits are so loose that generated notes often agree.
 import ./records { Run, Stamp }
 
-pub const slow_tick = 1_333_334
-const fast_tick = 800_000
+// Times are in picoseconds.
+pub const one_second = 1_000_000_000_000
+const tenth = one_second / 10
+pub const slow_tick = 1_333_333_333_334
+const fast_tick = 8 * tenth
 const limits_line = "limits drift_ppm=250000 delay_ms=700 fix_error_ms=300"
 
 // Each stamp has a slot, and the epoch comes after them.
@@ -59,17 +62,17 @@ pub fn avoiding(sketches: [Sketch], suspects: [Run]) -> List<Sketch> {
   })
 }
 
-// The most by which `to` can follow `from`, in microseconds.
+// The most by which `to` can follow `from`.
 pub data Bound { from: Int, to: Int, most: Int }
 
 pub fn Sketch.bounds(self) -> List<Bound> {
   match self {
     :fix(at, seconds) => [
-      Bound { from: model_epoch, to: at, most: seconds * 1_000_000 + 300_000 },
-      Bound { from: at, to: model_epoch, most: slow_tick + 300_000 - seconds * 1_000_000 },
+      Bound { from: model_epoch, to: at, most: seconds * one_second + 3 * tenth },
+      Bound { from: at, to: model_epoch, most: slow_tick + 3 * tenth - seconds * one_second },
     ]
     :encounter(heard, sent) => [
-      Bound { from: sent, to: heard, most: slow_tick + 700_000 },
+      Bound { from: sent, to: heard, most: slow_tick + 7 * tenth },
       Bound { from: heard, to: sent, most: slow_tick },
     ]
     :reading(_, _) | :other(_) => []
@@ -88,6 +91,15 @@ fn Model.limit(edit self, from: Int, to: Int, bound: Int) {
   @most[from][to] = min(@most[from][to] else bound, bound)
 }
 
+// Some instant has to come before itself.
+fn Model.is_impossible(self) -> Bool {
+  for node, row in @most {
+    if row[node] is some(bound) and bound < 0 { return true }
+  }
+
+  false
+}
+
 pub fn Model.of(sketches: [Sketch], orders_boots: Bool) -> Model {
   unknown: List<Int?> = List.filled(model_epoch + 1, none)
   var model = Model { most: List.filled(model_epoch + 1, unknown) }
@@ -104,6 +116,8 @@ pub fn Model.of(sketches: [Sketch], orders_boots: Bool) -> Model {
   }
 
   for via in 0..=model_epoch {
+    // Past this point the bounds would mean nothing, and would multiply until they overflowed.
+    if model.is_impossible() { break }
     for a in 0..=model_epoch {
       first = model.most[a][via] else continue
       for b in 0..=model_epoch {
@@ -118,13 +132,9 @@ pub fn Model.of(sketches: [Sketch], orders_boots: Bool) -> Model {
 // The earliest and latest seconds since 1970.
 pub fn Model.range(self, slot: Int) -> (Int, Int)? {
   (back, out) = (try @most[slot][model_epoch], try @most[model_epoch][slot])
-  ((-back).floor_div(1_000_000), (out + slow_tick).ceil_div(1_000_000))
+  ((-back).floor_div(one_second), (out + slow_tick).ceil_div(one_second))
 }
 
 pub fn could_be_true(sketches: [Sketch]) -> Bool {
-  for node, row in Model.of(sketches, orders_boots: true).most {
-    if row[node] is some(bound) and bound < 0 { return false }
-  }
-
-  true
+  not Model.of(sketches, orders_boots: true).is_impossible()
 }

@@ -1,10 +1,12 @@
 // Puts what was found into words.
 import io
 import time
-import ./chain { Link, cited_lines, micros_per_second }
+import ./chain { Link, cited_lines, picos_per_micro }
 import ./dating { Dating, Verdict }
 import ./evidence { Contradiction }
 import ./logbook { Logbook, format_note }
+
+const micros_per_second = 1_000_000
 
 const caution =
   "The dates below avoid these runs, but a fault that only they could expose may remain."
@@ -61,7 +63,7 @@ pub fn describe_verdict(verdict: Verdict) -> Text {
 fn format_lines(links: [Link]) -> Text { cited_lines(links).map(line => "{line}").join(">") }
 
 pub fn describe_contradiction(number: Int, contradiction: Contradiction) -> Text {
-  excess = format_seconds(contradiction.excess_micros)
+  excess = format_seconds(contradiction.excess_picos)
   var text = "Contradiction {number}: these disagree by {excess} s more than the limits allow\n"
   for link in contradiction.links { text.add("  {describe_link(link)}\n") }
   text
@@ -75,9 +77,11 @@ pub fn describe_link(link: Link) -> Text {
   }
 }
 
-fn format_seconds(micros: i128) -> Text {
-  require micros >= 0
+// Rounds up to a microsecond, so that no contradiction is said to be out by nothing.
+fn format_seconds(picos: i128) -> Text {
+  require picos >= 0
 
+  micros = (picos + picos_per_micro - 1) / picos_per_micro
   "{micros / micros_per_second}.{Int(micros % micros_per_second).zero_pad(6)}".without_trailing_zeros()
 }
 
@@ -88,7 +92,7 @@ pub fn format_date(seconds: i128) -> Text {
   "{time.Timestamp.of(Moment.from_seconds(Int(seconds)))}"
 }
 
-expect format_seconds(10_000_000) == "10" and format_seconds(1) == "0.000001"
+expect format_seconds(10_000_000_000_000) == "10" and format_seconds(1) == "0.000001"
 expect format_date(253_402_300_799) == "9999-12-31T23:59:59Z"
 expect format_date(253_402_300_800) == "after-year-9999"
 expect format_date(-62_167_219_200) == "0000-01-01T00:00:00Z"

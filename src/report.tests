@@ -9,13 +9,13 @@ import ./records { Run }
 const runs: List<Run> = List.filled_by(model_epoch / 4, index => stamp_in(index * 4).run)
 
 // A printed contradiction, as followed by hand.
-data Cycle { excess_micros: Int, runs: List<Run> }
+data Cycle { excess_picos: Int, runs: List<Run> }
 
 fn follow_cycle(sketches: [Sketch], steps: [Text], start: Int) -> Cycle? {
-  var cycle = Cycle { excess_micros: 0, runs: [] }, at = start
+  var cycle = Cycle { excess_picos: 0, runs: [] }, at = start
   for step in steps {
     (out, _) = try take_step(sketches, step, at)
-    cycle.excess_micros -= out.most
+    cycle.excess_picos -= out.most
     at = out.to
     if at != model_epoch { cycle.runs.push(stamp_in(at).run) }
   }
@@ -36,7 +36,9 @@ fn checked_cycles(sketches: [Sketch], report: Str) -> List<Cycle> {
 
     steps = section(report, line)
     followed = List.filled_by(model_epoch + 1, start => follow_cycle(sketches, steps, start))
-    cycle = followed.filter_map(cycle => cycle).first_where(cycle => cycle.excess_micros == micros)
+    cycle = followed
+      .filter_map(cycle => cycle)
+      .first_where(cycle => cycle.excess_picos.ceil_div(1_000_000) == micros)
     cycles.push(cycle else panic("the steps of \"{line}\" don't add up"))
   }
 
