@@ -62,3 +62,19 @@ test "a wandering clock keeps its limit" (drift_ppm: DriftPpm, seed: u32, pauses
     expect crystal.counter_at(crystal.moment_showing(counter + 5, edit rng)) == counter + 5
   }
 }
+
+test "a clock that speeds up late in a long tick has its next wake still ahead" {
+  range = TickRange.within(998_500)
+  var rng = random.new(u64(each(0..20)))
+  var crystal = Crystal {
+    range,
+    tick_micros: range.longest,
+    counter: 0,
+    reached_at: Moment.epoch(),
+  }
+
+  now = Moment.from_seconds(600)
+  expect crystal.counter_at(now) == 0
+  crystal.change_rate(now, edit rng)
+  expect crystal.moment_showing(900, edit rng) > now
+}
