@@ -29,6 +29,7 @@ fn TickRange.draw(self, edit rng: Rng) -> Int {
 
 // The clock reached `counter` at `reached_at`, and has had one rate since.
 pub type Crystal { range: TickRange, tick_micros: Int, counter: Counter, reached_at: Moment }
+  claim @range.shortest <= @tick_micros <= @range.longest
 
 pub fn Crystal.start(now: Moment, range: TickRange, edit rng: Rng) -> Crystal {
   Crystal { range, tick_micros: range.draw(edit rng), counter: 0, reached_at: now }
@@ -44,6 +45,9 @@ pub fn Crystal.moment_showing(self, counter: Int, edit rng: Rng) -> Moment {
 }
 
 pub fn Crystal.change_rate(edit self, now: Moment, edit rng: Rng) {
+  // The past stays as it was: the clock is still in the tick that it was in.
+  claim @counter == old @counter_at(now) and (now - @reached_at).micros() < @tick_micros
+
   counter = @counter_at(now)
   @reached_at += 1us * (Int(counter - @counter) * @tick_micros)
   @counter = counter

@@ -119,6 +119,8 @@ fn Forest.new(plan: Plan) -> Forest {
 }
 
 fn Forest.schedule(edit self, at: Moment, take event: Event) {
+  require at >= @now
+
   @agenda.push(Scheduled { at, event }, is_sooner)
 }
 
