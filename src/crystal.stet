@@ -51,7 +51,8 @@ pub fn Crystal.change_rate(edit self, now: Moment, edit rng: Rng) {
   counter = @counter_at(now)
   @reached_at += 1us * (Int(counter - @counter) * @tick_micros)
   @counter = counter
-  @tick_micros = @range.draw(edit rng)
+  passed_micros = (now - @reached_at).micros()
+  @tick_micros = max(@range.draw(edit rng), passed_micros + 1)
 }
 
 test "a wandering clock keeps its limit" (drift_ppm: DriftPpm, seed: u32, pauses: List<u16>) {
