@@ -22,10 +22,14 @@ check() {
   [ "$cost" -le $((6 * clean_cost)) ] || { echo "  that's too slow"; status=1; }
 }
 
-for options in "--receivers 0" "--receivers 24 --fix-hours 12 --false-fixes 10" \
-  "--receivers 0 --bad-clocks 3"; do
-  simulate $options
-  check season.log "$options"
+for fixes in "--receivers 0" "--receivers 2" "--receivers 24 --fix-hours 12"; do
+  for faults in "" "--false-fixes 10" "--bad-clocks 3" "--false-fixes 50 --bad-clocks 12"; do
+    simulate $fixes $faults
+    check season.log "$fixes $faults"
+
+    { head -n 1 season.log; tail -n +2 season.log | LC_ALL=C sort -r; } > sorted.log
+    check sorted.log "$fixes $faults, out of order"
+  done
 done
 
 exit $status
