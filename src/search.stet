@@ -57,9 +57,12 @@ pub fn Search.improve(edit self, graph: Graph) -> Bool {
   for index, edge in @edges {
     distance = @distances[edge.from] + edge.bound
     if distance < @distances[edge.to] {
+      has_improved = true
+
+      // Moving the epoch would hide every cycle through it but the worst.
+      if edge.to == graph.epoch() { continue }
       @distances[edge.to] = distance
       @entered_by[edge.to] = index
-      has_improved = true
     }
   }
 
@@ -81,11 +84,18 @@ pub fn Search.cycles(self, graph: Graph) -> List<List<Link>> {
     every links in result { all_from(graph.log, links) }
   }
 
+  cycles = @cycles_among_runs(graph)
+  if cycles.is_empty() { @cycles_between_fixes(graph) } else { cycles }
+}
+
+fn Search.cycles_among_runs(self, graph: Graph) -> List<List<Link>> {
+  claim if @is_over(graph.log) {
+    every links in result { all_from(graph.log, links) }
+  }
+
   var cycles = List<List<Link>>()
   var reached_from: List<Node?> = List.filled(graph.node_count(), none)
-
-  // The epoch goes first, so that a cycle through it is told from fix to fix.
-  for start in reverse 0..graph.node_count() {
+  for start in 0..graph.node_count() {
     var node = start
     while reached_from[node] is none and @entered_by[node] is some(index) {
       reached_from[node] = start
@@ -97,6 +107,26 @@ pub fn Search.cycles(self, graph: Graph) -> List<List<Link>> {
     }
   }
 
+  cycles
+}
+
+// There mustn't be a cycle among the runs, since tracing a path that led into one would never end.
+fn Search.cycles_between_fixes(self, graph: Graph) -> List<List<Link>> {
+  require @direction is :from_epoch
+  claim if @is_over(graph.log) {
+    every links in result { all_from(graph.log, links) }
+  }
+
+  var cycles = List<List<Link>>()
+  for edge in @edges {
+    if edge.to == graph.epoch() and @distances[edge.from] + edge.bound < 0 {
+      links = @chain(graph, graph.epoch(), edge.from) else panic("only a fix bounds a time")
+      cycles.push(links + [edge.link])
+    }
+  }
+
+  // The shortest go first, since they cost the fewest runs their dates.
+  cycles.sort_by(links => links.size)
   cycles
 }
 
