@@ -61,6 +61,16 @@ test "encounters contradict each other with no fix at all" {
   ]) == [[2, 3, 4]]
 }
 
+test "a contradiction is found however many runs it passes through" {
+  hops = each(10, 30, 100)
+  var ring = List.filled_by(hops, id => "encounter {id}/1@0 heard {(id + 1) % hops}/1@1")
+
+  // Each encounter explains one second, which is just what the ring needs.
+  expect contradicting(ring, drift_ppm: 0) == []
+  ring[0] = "encounter 0/1@0 heard 1/1@2"
+  expect contradicting(ring, drift_ppm: 0) == [List.filled_by(hops, index => index + 2)]
+}
+
 test "a boot number that was used twice shows as a contradiction" {
   expect contradicting(["encounter 1/1@500 heard 2/1@400", "encounter 1/1@900 heard 2/1@3"])
     == [[2, 3]]

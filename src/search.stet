@@ -13,11 +13,15 @@ pub type Direction = from_epoch | to_epoch
 // also finds contradictions among runs that no fix reaches.
 const unbounded = i128(1) << 120
 
+// Most searches end within this many rounds, and passing gains on would only slow them down.
+const plain_rounds = 16
+
 pub type Search {
   direction: Direction,
   edges: List<Edge>,  // turned to lead away from the epoch
   distances: List<i128>,
   entered_by: List<Int?>,  // for each node, the edge by which its best path enters its run
+  rounds: Size = 0,
 }
 
 pub spec fn Search.is_over(self, log: Logbook) -> Bool {
@@ -48,6 +52,9 @@ pub fn Search.new(graph: Graph, take edges: List<Edge>, direction: Direction) ->
 pub fn Search.improve(edit self, graph: Graph) -> Bool {
   claim @edges == old @edges
 
+  @rounds += 1
+  if @rounds > plain_rounds { @pass_on_gains(graph) }
+
   for track in graph.tracks {
     for node in track.first..track.last { @follow_clock(graph, node, node + 1) }
     for node in reverse track.first..track.last { @follow_clock(graph, node + 1, node) }
@@ -69,9 +76,32 @@ pub fn Search.improve(edit self, graph: Graph) -> Bool {
   has_improved
 }
 
-fn Search.follow_clock(edit self, graph: Graph, from: Node, to: Node) {
+// Adds up each best path afresh, from its start. What the last round gained near the start would
+// otherwise move along by one note a round, and a path can be a whole season long.
+fn Search.pass_on_gains(edit self, graph: Graph) {
+  var is_seen = List.filled(graph.node_count(), false), path = List<(Node, Int)>()
+  for end in 0..graph.node_count() {
+    var node = end
+    while not is_seen[node] and @entered_by[node] is some(index) {
+      is_seen[node] = true
+      path.push((node, index))
+      node = @edges[index].from
+    }
+
+    while path.pop() is some((next, index)) {
+      edge = @edges[index]
+      @distances[next] = @distances[edge.from] + edge.bound + @clock_bound(graph, edge.to, next)
+    }
+  }
+}
+
+fn Search.clock_bound(self, graph: Graph, from: Node, to: Node) -> i128 {
   ticks = Int(graph.stamps[to].counter) - Int(graph.stamps[from].counter)
-  bound = most_elapsed(if @direction is :from_epoch { ticks } else { -ticks }, graph.limits)
+  most_elapsed(if @direction is :from_epoch { ticks } else { -ticks }, graph.limits)
+}
+
+fn Search.follow_clock(edit self, graph: Graph, from: Node, to: Node) {
+  bound = @clock_bound(graph, from, to)
   if @distances[from] + bound < @distances[to] {
     @distances[to] = @distances[from] + bound
     @entered_by[to] = @entered_by[from]

@@ -1,4 +1,5 @@
 import ./chain { cited_lines }
+import ./forest { Plan, simulate }
 import ./logbook
 
 test "every cycle between fixes is found at once, from the shortest" {
@@ -14,4 +15,21 @@ test "every cycle between fixes is found at once, from the shortest" {
   var search = Search(graph, graph.note_edges, :from_epoch)
   expect search.improve(graph)
   expect search.cycles(graph).map(links => cited_lines(links)) == [[5, 6], [2, 3, 4]]
+}
+
+test "passing gains on ends a long search sooner, with the same distances" {
+  season = simulate(Plan { seed: each(1, 2, 3), loggers: 8, days: 90, receivers: 0 })
+  fix = each("", "fix 4/12@0 2027-02-15T00:00:00Z")
+  graph = Graph.of(logbook.parse(logbook.format(season.limits, season.collected) + fix))
+  direction = each(Direction.all)
+
+  var plain = Search(graph, graph.note_edges, direction), rounds = 1
+  while plain.improve(graph) {
+    plain.rounds = 0
+    rounds += 1
+  }
+
+  var search = Search(graph, graph.note_edges, direction)
+  while search.improve(graph) {}
+  expect search.distances == plain.distances and search.rounds < rounds
 }
