@@ -2,21 +2,12 @@
 import ./chain { Link }
 import ./evidence { Contradiction, is_suspect }
 import ./graph { Edge, Graph }
-import ./records { Run }
+import ./records { Run, Stamp }
 import ./search { Search }
-import ./truth { all_from }
+import ./truth { all_from, is_from }
 
 // Narrow searches go first, so that a run whose own fixes disagree takes no other run down with it.
-type Scope = fixes | notes | notes_and_reboots
-
-fn Scope.edges(self, graph: Graph) -> List<Edge> {
-  match self {
-    :fixes =>
-      graph.note_edges.filter(edge => edge.from == graph.epoch() or edge.to == graph.epoch())
-    :notes => graph.note_edges
-    :notes_and_reboots => graph.note_edges + graph.reboot_edges()
-  }
-}
+type Scope = fixes | pairs | notes | notes_and_reboots
 
 // Sets aside the runs of one contradiction after another, until what's left of the graph could all
 // be true. A chain doesn't show which of its notes or clocks is wrong, so all of its runs go.
@@ -53,17 +44,58 @@ pub fn remove_all(edit graph: Graph) -> List<Contradiction> {
   found
 }
 
-// Stops at the first round that closes a cycle, which favors short chains and so spares more runs.
 fn first_cycles(graph: Graph, scope: Scope) -> List<List<Link>>? {
   claim if result is some(cycles) {
     every links in cycles { all_from(graph.log, links) }
   }
 
-  var search = Search(graph, scope.edges(graph), :from_epoch)
+  cycles = match scope {
+    :fixes => search_for_cycles(
+      graph,
+      graph.note_edges.filter(edge => edge.from == graph.epoch() or edge.to == graph.epoch()),
+    )
+    :pairs => cycles_in_pairs(graph)
+    :notes => search_for_cycles(graph, graph.note_edges)
+    :notes_and_reboots => search_for_cycles(graph, graph.note_edges + graph.reboot_edges())
+  }
+
+  if cycles.is_empty() { none } else { cycles }
+}
+
+// Stops at the first round that closes a cycle, which favors short chains and so spares more runs.
+fn search_for_cycles(graph: Graph, take edges: List<Edge>) -> List<List<Link>> {
+  proved require every edge in edges { is_from(graph.log, edge.link) }
+  claim every links in result { all_from(graph.log, links) }
+
+  var search = Search(graph, edges, :from_epoch)
   while search.improve(graph) {
     cycles = search.cycles(graph)
     if not cycles.is_empty() { return cycles }
   }
 
-  none
+  []
+}
+
+// Compares each encounter with the first one of the same two runs. That finds most bad clocks in
+// one pass, where the search would start afresh for every few of them.
+fn cycles_in_pairs(graph: Graph) -> List<List<Link>> {
+  claim every links in result { all_from(graph.log, links) }
+
+  var cycles = List<List<Link>>(), first_edges = Map<(Run, Run), Int>()
+  for index, edge in graph.note_edges {
+    (:tick(from), :tick(to)) = edge.link.ends() else continue
+    _ = first_edges.get_or_insert((from.run, to.run), index)
+    back = graph.note_edges[first_edges.get((to.run, from.run)) else continue]
+    links = leading_to(back.link, from) + leading_to(edge.link, graph.stamps[back.from])
+    if Contradiction.of(links, graph.limits) is some(found) { cycles.push(found.links) }
+  }
+
+  cycles
+}
+
+// The link, and then the clock if it ends elsewhere in the stamp's run.
+fn leading_to(link: Link, stamp: Stamp) -> List<Link> {
+  :tick(end) = link.end() else panic("an encounter ends in a run")
+  if end.run != stamp.run { panic("a clock stays in its own run") }
+  if end == stamp { [link] } else { [link, :clock(end.run, end.counter, stamp.counter)] }
 }

@@ -101,3 +101,28 @@ test "a run that's in one contradiction takes no more of its neighbors down" {
   ])
   expect found == [[2, 3]] or found == [[4, 5]]
 }
+
+test "two runs whose own encounters disagree take no third run down" {
+  // The chain between the fixes is as impossible, but it passes through all three runs.
+  expect contradicting([
+    "fix 1/1@0 2027-01-01T00:00:00Z",
+    "encounter 2/1@0 heard 1/1@0",
+    "encounter 3/1@0 heard 2/1@0",
+    "encounter 2/1@9000 heard 3/1@100",
+    "encounter 1/1@100 heard 2/1@9000",
+    "fix 3/1@100 2027-01-01T00:01:40Z",
+  ]) == [[4, 5]]
+}
+
+test "one pass finds each pair whose clocks part, whichever is fast and whichever listens" {
+  second = each("1/1@900 heard 2/1@100", "1/1@100 heard 2/1@900", "2/1@900 heard 1/1@0")
+  graph = Graph.of(logbook.parse("""
+    limits drift_ppm=100 delay_ms=0 fix_error_ms=0
+    encounter 1/1@0 heard 2/1@0
+    encounter 1/2@0 heard 2/2@0
+    encounter {second}
+    encounter 1/2@50 heard 2/2@50
+    encounter 1/2@90 heard 2/2@99
+    """))
+  expect cycles_in_pairs(graph).map(links => cited_lines(links)) == [[2, 4], [3, 6]]
+}
