@@ -73,6 +73,15 @@ pub fn Logger.note_fix(edit self, now: Counter, time: Moment) {
 }
 
 pub fn Logger.receive(edit self, now: Counter, packet: Packet) -> Reply? {
+  // All that it adds is a neighbor's records, or a note of this beacon under this boot's number.
+  claim every record in @outbox.history[old @outbox.history.size..] {
+    match packet {
+      :beacon(sent, _) => record == :note(:encounter(Encounter { heard: @run.at(now), sent }))
+      :batch(_, batch) => batch.records.has(record)
+      :station_beacon(_) | :receipt(_, _) => false
+    }
+  }
+
   match packet {
     :station_beacon(round) => @consider_route(:station, Route { round, hops: 0 })
     :beacon(sent, route) => {
