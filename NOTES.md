@@ -3,18 +3,31 @@
 ## Open questions about the spec
 - **What should a contradiction cost?** Its chain shows that a note or a clock is wrong, but not
   which. So every run on the chain is left undated and passes no time on, and the others are dated
-  without them. A second contradiction through one of those runs shows only once the first is mended.
-  The stricter choice, to date nothing that's linked to a contradiction, would lose a whole forest's
-  season to one bad fix.
+  without them. A second contradiction through one of those runs isn't reported until the first is
+  mended, so a bad clock whose neighbors are all set aside gets wrong dates. In
+  `trial --bad-clocks 1 --seed 11`, 73 readings miss by up to 38 minutes. Over seeds 0 to 99, that
+  befalls 124 of 2.8 million readings, and 19% are in contradicted runs. Setting aside every pair of
+  runs that disagree would make that about 31%. Dating nothing that's linked to a contradiction would
+  lose a whole forest's season to one bad fix.
 - **May the order of boots date a run?** A run that met nobody does lie between its logger's earlier
   and later boots. The spec has time spread through notes, so that run stays undated. The order of
   boots is used only to find contradictions.
+- **Should a log have to end with a newline?** It needn't, so a log that's cut off inside a number,
+  with `3/1@72` for `3/1@7200`, gives wrong dates unless another note contradicts it. Asking for the
+  newline would catch that, and would also refuse some logs that are written by hand.
+- **Should `explain` mention contradictions elsewhere in the log?** It exits with 1 for them, but
+  prints only the one that its stamp's run is in, and not the caution that `date` gives.
+- **How bad a radio must the loggers cope with?** A batch whose receipts are all lost may go on by two
+  routes, and only the station drops such copies. With `--loggers 100 --loss 70`, the outboxes end
+  with ten copies of each record, and 80% of the readings are still in the forest. At `--loss 60` it's
+  2%. A logger could drop what it already holds, at the cost of an index in flash.
 
 ## Rules that must always hold
 1. If the clocks and the notes keep to the stated limits, my reading's true time is inside its range.
 2. Two boots of a logger are never treated as one run.
 3. A run that no chain of notes ties to a satellite fix gets no date.
-4. Notes that can't all be true are reported with their chain, and no date rests on that chain.
+4. If the notes can't all be true, a contradiction is reported with its chain, and no date rests on
+   that chain. Enough are reported that the notes among the other runs could all be true.
 5. Notes that could all be true are never called contradictory.
 6. Every reading in the log is in the report, with a range and its chains, or the reason it has none.
 7. Nothing that a logger records is lost on the way to the station, whatever the radio or the power does.
@@ -27,8 +40,10 @@
   and `trial` counts such readings as still in the forest if a logger holds them, and else as lost.
 - Simulated seasons begin on 2027-01-01, on a grid where each site hears up to four others.
 - Times are UTC without leap seconds. For a season that has one, add 1000 to `fix_error_ms`.
-- A fix's time is read to the microsecond, and finer digits are dropped. Second 60 is read as the
-  start of the next minute.
+- A fix's time is read to the microsecond, and finer digits are dropped. Second 60 is accepted only
+  at the end of June 30 or December 31, and is read as the start of the next day.
+- Each event is allowed a whole tick, so a boot that begins less than a tick before the previous
+  run's last event isn't called a contradiction.
 - Ranges are rounded outward to whole seconds. A bound beyond the calendar prints as
   `before-year-0` or `after-year-9999`.
 - A reading's value is any one word with no control characters. A repeated reading is reported again.

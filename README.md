@@ -14,7 +14,8 @@ reading a date range with the chain that supports it.
 
 `simulate --help` lists the options, and `-` reads a log from standard input. The exit code is 1 if
 notes contradict each other, or a trial has a range that misses or a reading that's lost. It's 2 for
-bad input. A hundred loggers' year, of 700,000 readings, is dated in a few seconds.
+bad input. A hundred loggers' year, of 700,000 readings, is dated in a few seconds, or in about ten
+if it has no fixes.
 
 ## The log
 A *run* lasts from a boot until the power fails. The *stamp* `2/1@600` means logger 2, boot 1, with
@@ -40,8 +41,8 @@ be dated, when the others began, and then every reading:
 
 A chain is the log's line numbers, from a fix to the reading. Where there are two, the first gives
 the earliest time and the second the latest. No run on a contradiction's chain is dated, or helps to
-date another. Delete the line that you distrust, and date the log again. A false note that nothing
-contradicts can't be noticed.
+date another. Delete the line that you distrust, and date the log again. A false note or a bad clock
+goes unnoticed if nothing contradicts it, or if only those runs do.
 
 ## How far to trust it
 ### Proved of the dates
@@ -51,8 +52,9 @@ contradicts can't be noticed.
   power was off between boots.
 - A log whose notes, clocks and order of boots could all be right has no contradiction. The notes,
   clocks and boot order on a contradiction's chain can't all be right.
-- Ranges and contradictions use the limits that the log states. Each note that they cite is in the
-  log, on the line that they give.
+- Ranges and contradictions use the limits that the log states. Rounding allows a clock less than
+  10 ms more than its drift limit, however long it runs. Each note that they cite is in the log, on
+  the line that they give.
 - Both ends of every range come from an unbroken chain that starts at a satellite fix. It passes
   from one run to another only by a note, so two boots are never taken for one run.
 - No range's chain passes through a run that's on a contradiction's chain. Each stamp of such a run,
@@ -84,6 +86,7 @@ fails between a logger's steps. It doesn't say that a record ever arrives.
 - The search notices whenever the notes contradict each other, blames no run twice, and finds the
   narrowest ranges that its bounds allow. It's compared with a slow model, on generated logs of six
   runs. It also ends, and passes the checks above.
+- A season with false fixes, bad clocks or no fixes takes at most six times as long as a clean one.
 - What `date` and `explain` print. For those logs, the tests read the text back, follow each chain
   and contradiction by its line numbers, and compare every date and count with the model. They check
   that every reading is there, in order. For simulated seasons, they compare the printed ranges with
