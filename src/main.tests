@@ -107,6 +107,184 @@ test "explain says why a stamp has no date" with scenarios {
   })
 }
 
+// 1/1 gains 200 seconds on both 2/1 and 3/1, which their own fixes have set aside.
+const disputed_log = """
+  limits drift_ppm=50 delay_ms=200 fix_error_ms=100
+  fix 1/1@0 2027-03-01T00:00:00Z
+  fix 2/1@0 2027-03-01T00:00:00Z
+  fix 2/1@100 2027-03-01T01:00:00Z
+  fix 3/1@0 2027-03-01T00:00:00Z
+  fix 3/1@100 2027-03-01T02:00:00Z
+  encounter 1/1@1010 heard 2/1@1000
+  encounter 1/1@21210 heard 2/1@21000
+  encounter 3/1@2000 heard 1/1@2020
+  encounter 3/1@22000 heard 1/1@22220
+  encounter 4/1@50 heard 1/1@30300
+  reading 4/1@0 21.5
+
+  """
+
+test "a run that two other loggers dispute isn't dated, and dates no other" with scenarios {
+  with_tool(() => {
+    report = run_command("date -", input: disputed_log).stdout
+    expect section(report, "Contradiction 3: ").filter(step => step.starts_with("line ")).sorted()
+      == [
+        "line 7: encounter 1/1@1010 heard 2/1@1000",
+        "line 8: encounter 1/1@21210 heard 2/1@21000",
+      ]
+    expect section(report, "Runs that can't be dated") == [
+      "1/1  no date: its run is in contradiction 3",
+      "2/1  no date: its run is in contradiction 1",
+      "3/1  no date: its run is in contradiction 2",
+      "4/1  no date: no usable chain of notes reaches a satellite fix",
+    ]
+    expect section(report, "Runs whose encounters disagree")
+      == ["1/1 and 2/1  lines 7 and 8", "1/1 and 3/1  lines 9 and 10"]
+  })
+}
+
+test "a run that two boots of one logger dispute is listed, and still dated" with scenarios {
+  log = """
+    limits drift_ppm=50 delay_ms=200 fix_error_ms=100
+    fix 1/1@0 2027-03-01T00:00:00Z
+    fix 2/1@0 2027-03-01T00:00:00Z
+    fix 2/1@100 2027-03-01T01:00:00Z
+    fix 2/2@0 2027-03-02T00:00:00Z
+    fix 2/2@100 2027-03-02T02:00:00Z
+    encounter 1/1@1000 heard 2/1@1010
+    encounter 1/1@21000 heard 2/1@21210
+    encounter 2/2@1010 heard 1/1@87400
+    encounter 1/1@107400 heard 2/2@21210
+    reading 1/1@3600 21.5
+
+    """
+  expected = """
+    Readings dated: 1 of 1
+    Runs dated: 1 of 3
+    Contradictions: 2
+
+    Contradiction 1: these disagree by 3498.79495 s more than the limits allow
+      line 3: fix 2/1@0 2027-03-01T00:00:00.000Z
+      the clock of 2/1 counted from 0 to 100
+      line 4: fix 2/1@100 2027-03-01T01:00:00.000Z
+
+    Contradiction 2: these disagree by 7098.79495 s more than the limits allow
+      line 5: fix 2/2@0 2027-03-02T00:00:00.000Z
+      the clock of 2/2 counted from 0 to 100
+      line 6: fix 2/2@100 2027-03-02T02:00:00.000Z
+
+    The dates below avoid these runs, but a fault that only they could expose may remain.
+
+    Runs that can't be dated
+      2/1  no date: its run is in contradiction 1
+      2/2  no date: its run is in contradiction 2
+
+    Runs whose encounters disagree
+      1/1 and 2/1  lines 7 and 8
+      1/1 and 2/2  lines 9 and 10
+
+    When each run began
+      1/1  2027-02-28T23:59:58Z to 2027-03-01T00:00:02Z  chain 2
+
+    Readings
+      1/1@3600  21.5  2027-03-01T00:59:58Z to 2027-03-01T01:00:02Z  chain 2
+
+    """
+  with_tool(() => {
+    expect run_command("date -", input: log) == CommandResult { exit_code: 1, stdout: expected }
+  })
+}
+
+test "two encounters may disagree though each agrees with the first" with scenarios {
+  log = """
+    limits drift_ppm=50 delay_ms=200 fix_error_ms=100
+    fix 1/1@0 2027-03-01T00:00:00Z
+    fix 2/1@0 2027-03-01T00:00:00Z
+    fix 2/1@100 2027-03-01T01:00:00Z
+    encounter 1/1@900 heard 2/1@900
+    encounter 1/1@500000 heard 2/1@500000
+    encounter 1/1@521600 heard 2/1@521630
+    reading 1/1@3600 21.5
+
+    """
+  expected = """
+    Readings dated: 1 of 1
+    Runs dated: 1 of 2
+    Contradictions: 1
+
+    Contradiction 1: these disagree by 3498.79495 s more than the limits allow
+      line 3: fix 2/1@0 2027-03-01T00:00:00.000Z
+      the clock of 2/1 counted from 0 to 100
+      line 4: fix 2/1@100 2027-03-01T01:00:00.000Z
+
+    The dates below avoid these runs, but a fault that only they could expose may remain.
+
+    Runs that can't be dated
+      2/1  no date: its run is in contradiction 1
+
+    Runs whose encounters disagree
+      1/1 and 2/1  lines 6 and 7
+
+    When each run began
+      1/1  2027-02-28T23:59:58Z to 2027-03-01T00:00:02Z  chain 2
+
+    Readings
+      1/1@3600  21.5  2027-03-01T00:59:58Z to 2027-03-01T01:00:02Z  chain 2
+
+    """
+  with_tool(() => {
+    expect run_command("date -", input: log) == CommandResult { exit_code: 1, stdout: expected }
+  })
+}
+
+test "pairs are listed in numeric order, and only if they're beyond the limits" with scenarios {
+  log = """
+    limits drift_ppm=50 delay_ms=200 fix_error_ms=100
+    fix 1/1@0 2027-03-01T00:00:00Z
+    fix 2/1@0 2027-03-01T00:00:00Z
+    fix 2/1@100 2027-03-01T01:00:00Z
+    encounter 10/1@900 heard 2/1@900
+    encounter 10/1@100913 heard 2/1@100900
+    encounter 1/1@900 heard 2/1@900
+    encounter 1/1@100912 heard 2/1@100900
+    encounter 9/1@100887 heard 2/1@100900
+    encounter 9/1@900 heard 2/1@900
+    reading 1/1@3600 21.5
+
+    """
+  expected = """
+    Readings dated: 1 of 1
+    Runs dated: 1 of 4
+    Contradictions: 1
+
+    Contradiction 1: these disagree by 3498.79495 s more than the limits allow
+      line 3: fix 2/1@0 2027-03-01T00:00:00.000Z
+      the clock of 2/1 counted from 0 to 100
+      line 4: fix 2/1@100 2027-03-01T01:00:00.000Z
+
+    The dates below avoid these runs, but a fault that only they could expose may remain.
+
+    Runs that can't be dated
+      2/1  no date: its run is in contradiction 1
+      9/1  no date: no usable chain of notes reaches a satellite fix
+      10/1  no date: no usable chain of notes reaches a satellite fix
+
+    Runs whose encounters disagree
+      2/1 and 9/1  lines 9 and 10
+      2/1 and 10/1  lines 5 and 6
+
+    When each run began
+      1/1  2027-02-28T23:59:58Z to 2027-03-01T00:00:02Z  chain 2
+
+    Readings
+      1/1@3600  21.5  2027-03-01T00:59:58Z to 2027-03-01T01:00:02Z  chain 2
+
+    """
+  with_tool(() => {
+    expect run_command("date -", input: log) == CommandResult { exit_code: 1, stdout: expected }
+  })
+}
+
 test "a simulated season can be dated, or tried against the truth" with scenarios {
   with_tool(() => {
     options = "--loggers 3 --days 5 --fix-hours 24"

@@ -29,6 +29,10 @@ test "bad clocks and false fixes are reported" {
   expect score.contradictions > 0 and score.contradicted > 0
 }
 
+test "a bad clock whose neighbors are all set aside spoils no date" {
+  expect Score.of(simulate(Plan { seed: 11, bad_clocks: 1 })).missed == 0
+}
+
 test "one fix that's a day off is caught, and spoils no date" {
   var season = simulate(Plan { seed: u64(each(1..=20)), loggers: 8, days: 20, fix_hours: 48 })
   index = season.collected.find_last_where(record => record is :note(:fix(_))) else panic("no fix")
