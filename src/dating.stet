@@ -2,6 +2,7 @@
 import ./anchors { anchored_runs, is_usable }
 import ./chain { Link }
 import ./contradictions
+import ./disagreements { is_disputed }
 import ./evidence { Contradiction, DateRange, is_suspect }
 import ./graph { Graph }
 import ./logbook { Logbook }
@@ -150,7 +151,17 @@ pub fn Dating.verdict(self, at: Stamp) -> Verdict {
     }
   }
 
-  // Those runs, and no others, are referred to a contradiction that they're in.
+  // A run that two other loggers dispute is never dated, and never helps to date another.
+  claim every run: Run {
+    if result is :dated(range) and is_disputed(@log, run) {
+      at.run != run
+        and not passes_through(range.earliest_chain, run)
+        and not passes_through(range.latest_chain, run)
+    }
+  }
+
+  // The runs on contradictions' chains, and no others, are referred to a contradiction that they're
+  // in.
   claim (result is :contradicted(_)) == is_suspect(@contradictions, at.run)
   claim if result is :contradicted(number) {
     1 <= number <= @contradictions.size

@@ -51,6 +51,14 @@ pub fn sketch_log(drawn: [Sketch]) -> List<Sketch> {
   [Sketch.other(:limits)] + allowed + readings
 }
 
+// A log in which runs often disagree with several others, some of which their own fixes set aside.
+pub data Quarrel { spoiled: [Slot; 3], meetings: [(Slot, Slot); 24], drawn: List<Sketch> }
+
+pub fn Quarrel.log(self) -> List<Sketch> {
+  fixes = @spoiled.flat_map(slot => [Sketch.fix(slot, 0), Sketch.fix(slot, 20)])
+  sketch_log(fixes + @meetings.map(((heard, sent)) => Sketch.encounter(heard, sent)) + @drawn)
+}
+
 pub fn log_text(sketches: [Sketch]) -> Text { sketches.map(sketch => sketch.text()).join("\n") }
 
 // Blanks out the notes that involve these runs. The other lines keep their numbers.
@@ -137,4 +145,30 @@ pub fn Model.range(self, slot: Int) -> (Int, Int)? {
 
 pub fn could_be_true(sketches: [Sketch]) -> Bool {
   not Model.of(sketches, orders_boots: true).is_impossible()
+}
+
+// These are encounters between the two runs, and they can't both be true.
+pub fn show_disagreement(first: Sketch, second: Sketch, a: Run, b: Run) -> Bool {
+  first.runs().sorted() == [a, b]
+    and second.runs().sorted() == [a, b]
+    and not could_be_true([first, second])
+}
+
+// The pairs of runs that disagree, in order, found by trying every two encounters.
+pub fn disagreeing(sketches: [Sketch]) -> List<(Run, Run)> {
+  var pairs = Set<(Run, Run)>()
+  for index, first in sketches {
+    [a, b] = first.runs().sorted() else continue
+    if pairs.has((a, b)) { continue }
+    if sketches[..index].any(second => show_disagreement(first, second, a, b)) { pairs.add((a, b)) }
+  }
+
+  pairs.keys().sorted()
+}
+
+// The run disagrees with runs of two or more other loggers.
+pub fn is_disputed_in(pairs: [(Run, Run)], run: Run) -> Bool {
+  others =
+    pairs.filter(((a, b)) => a == run or b == run).map(((a, b)) => if a == run { b } else { a })
+  Set.of(others.map(other => other.logger)).size >= 2
 }

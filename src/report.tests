@@ -1,7 +1,8 @@
 // These tests read a generated log's report as a user would, and check its words against the model.
 import ./logbook
 import ./model {
-  Model, Sketch, avoiding, could_be_true, log_text, model_epoch, sketch_log, stamp_in,
+  Model, Quarrel, Sketch, avoiding, could_be_true, disagreeing, is_disputed_in, log_text,
+  model_epoch, show_disagreement, sketch_log, stamp_in,
 }
 import ./printed { iso, section, take_step }
 import ./records { Run }
@@ -135,4 +136,38 @@ test "every date, chain, contradiction and count in a report bears checking" (dr
     Contradictions: {cycles.size}
 
     """)
+}
+
+test "just the pairs that disagree are listed, each with two lines that prove it" (
+  quarrel: Quarrel,
+) {
+  sketches = quarrel.log()
+  report = printed_report(log_text(sketches))
+  pairs = disagreeing(sketches)
+  expect report.contains("\n\nRuns whose encounters disagree\n") == not pairs.is_empty()
+
+  rows = section(report, "Runs whose encounters disagree")
+  expect rows.size == pairs.size
+  for index, (a, b) in pairs {
+    [first, second] = rows[index].words().filter_map(word => word.to_int()) else {
+      panic("\"{rows[index]}\" doesn't have two lines")
+    }
+
+    expect rows[index] == "{a} and {b}  lines {first} and {second}" and first < second
+    expect show_disagreement(sketches[first - 1], sketches[second - 1], a, b)
+  }
+}
+
+test "a run that two other loggers dispute is on a contradiction, and has no date" (
+  quarrel: Quarrel,
+) {
+  sketches = quarrel.log()
+  report = printed_report(log_text(sketches))
+  (pairs, cycles) = (disagreeing(sketches), checked_cycles(sketches, report))
+  for run in runs.filter(run => is_disputed_in(pairs, run)) {
+    index =
+      cycles.find_where(cycle => cycle.runs.has(run)) else panic("{run} is on no contradiction")
+    expect section(report, "Runs that can't be dated")
+      .has("{run}  no date: its run is in contradiction {index + 1}")
+  }
 }
