@@ -183,6 +183,13 @@ pub fn total_bound(links: [Link], start: Point, end: Point, limits: Limits) -> i
   if reached == end { total } else { none }
 }
 
+// The link, and then the clock if it ends elsewhere in the stamp's run.
+pub fn leading_to(link: Link, stamp: Stamp) -> List<Link> {
+  :tick(end) = link.end() else panic("an encounter ends in a run")
+  if end.run != stamp.run { panic("a clock stays in its own run") }
+  if end == stamp { [link] } else { [link, :clock(end.run, end.counter, stamp.counter)] }
+}
+
 // The lines of the log that these links rest on, in order.
 pub fn cited_lines(links: [Link]) -> List<Int> {
   links.filter_map(link => match link {

@@ -1,8 +1,8 @@
 // Finds the notes that can't all be true.
-import ./chain { Link }
+import ./chain { Link, leading_to }
 import ./evidence { Contradiction, is_suspect }
 import ./graph { Edge, Graph }
-import ./records { Run, Stamp }
+import ./records { Run }
 import ./search { Search }
 import ./truth { all_from, is_from }
 
@@ -91,11 +91,4 @@ fn cycles_in_pairs(graph: Graph) -> List<List<Link>> {
   }
 
   cycles
-}
-
-// The link, and then the clock if it ends elsewhere in the stamp's run.
-fn leading_to(link: Link, stamp: Stamp) -> List<Link> {
-  :tick(end) = link.end() else panic("an encounter ends in a run")
-  if end.run != stamp.run { panic("a clock stays in its own run") }
-  if end == stamp { [link] } else { [link, :clock(end.run, end.counter, stamp.counter)] }
 }

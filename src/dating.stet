@@ -2,7 +2,7 @@
 import ./anchors { anchored_runs, is_usable }
 import ./chain { Link }
 import ./contradictions
-import ./disagreements { is_disputed }
+import ./disagreements { Disagreement, is_disputed }
 import ./evidence { Contradiction, DateRange, is_suspect }
 import ./graph { Graph }
 import ./logbook { Logbook }
@@ -22,6 +22,7 @@ pub type Dating {
   pub readonly log: ProofOnly<Logbook>,
   pub readonly runs: List<Run>,  // all that the log names, in order
   pub readonly contradictions: List<Contradiction>,
+  pub readonly disagreements: List<Disagreement>,
   contradiction_numbers: Map<Run, Int>,
   anchored: Set<Run>,
   graph: Graph,
@@ -61,6 +62,7 @@ pub fn Dating.of(log: Logbook) -> Dating {
 
   var graph = Graph.of(log)
   runs = graph.tracks.map(track => track.run)
+  pairs = disagreements.find_all(log)
   found = contradictions.remove_all(edit graph)
   contradiction_numbers = number_runs(found)
   anchored = anchored_runs(log, found)
@@ -70,6 +72,7 @@ pub fn Dating.of(log: Logbook) -> Dating {
     log: proof_only(log),
     runs,
     contradictions: found,
+    disagreements: pairs,
     contradiction_numbers,
     anchored,
     graph,

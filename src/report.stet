@@ -30,6 +30,12 @@ pub fn write(log: Logbook, dating: Dating, add: fn([u8]) fails io.Error) {
     add("  {run}  {describe_verdict(dating.verdict(run.at(0)))}\n")
   }
 
+  if not dating.disagreements.is_empty() { add("\nRuns whose encounters disagree\n") }
+  for pair in dating.disagreements {
+    lines = cited_lines(pair.contradiction.links).sorted()
+    add("  {pair.lower} and {pair.higher}  lines {lines[0]} and {lines[1]}\n")
+  }
+
   if undated.size < dating.runs.size { add("\nWhen each run began\n") }
   for run in dating.runs {
     if not undated.has(run) {
