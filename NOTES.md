@@ -1,14 +1,6 @@
 # Notes
 
 ## Open questions about the spec
-- **What should a contradiction cost?** Its chain shows that a note or a clock is wrong, but not
-  which. So every run on the chain is left undated and passes no time on, and the others are dated
-  without them. A second contradiction through one of those runs isn't reported until the first is
-  mended, so a bad clock whose neighbors are all set aside gets wrong dates. In
-  `trial --bad-clocks 1 --seed 11`, 73 readings miss by up to 38 minutes. Over seeds 0 to 99, that
-  befalls 124 of 2.8 million readings, and 19% are in contradicted runs. Setting aside every pair of
-  runs that disagree would make that about 31%. Dating nothing that's linked to a contradiction would
-  lose a whole forest's season to one bad fix.
 - **May the order of boots date a run?** A run that met nobody does lie between its logger's earlier
   and later boots. The spec has time spread through notes, so that run stays undated. The order of
   boots is used only to find contradictions.
@@ -27,7 +19,9 @@
 2. Two boots of a logger are never treated as one run.
 3. A run that no chain of notes ties to a satellite fix gets no date.
 4. If the notes can't all be true, a contradiction is reported with its chain, and no date rests on
-   that chain. Enough are reported that the notes among the other runs could all be true.
+   that chain. Enough are reported that the notes among the other runs could all be true. Every pair
+   of runs whose encounters disagree is listed, set aside or not, with two lines that prove it, and no
+   other pair is. A run that two other loggers dispute is never dated, and never helps to date another.
 5. Notes that could all be true are never called contradictory.
 6. Every reading in the log is in the report, with a range and its chains, or the reason it has none.
 7. Nothing that a logger records is lost on the way to the station, whatever the radio or the power does.
@@ -43,7 +37,9 @@
 - A fix's time is read to the microsecond, and finer digits are dropped. Second 60 is accepted only
   at the end of June 30 or December 31, and is read as the start of the next day.
 - Each event is allowed a whole tick, so a boot that begins less than a tick before the previous
-  run's last event isn't called a contradiction.
+  run's last event isn't called a contradiction. Two encounters get the same allowance.
+- The contradictions that are added for disputed runs come after all the others. Each is made of the
+  two lines of the first listed pair that its run is in.
 - Ranges are rounded outward to whole seconds. A bound beyond the calendar prints as
   `before-year-0` or `after-year-9999`.
 - A reading's value is any one word with no control characters. A repeated reading is reported again.

@@ -41,8 +41,22 @@ be dated, when the others began, and then every reading:
 
 A chain is the log's line numbers, from a fix to the reading. Where there are two, the first gives
 the earliest time and the second the latest. No run on a contradiction's chain is dated, or helps to
-date another. Delete the line that you distrust, and date the log again. A false note or a bad clock
-goes unnoticed if nothing contradicts it, or if only those runs do.
+date another: it's *set aside*. A run that's on several is referred to the first. Delete the line
+that you distrust, and date the log again.
+
+Two runs *disagree* if some two encounters between them, heard in either direction, can't both be
+true. After the runs that can't be dated, the report lists every such pair, set aside or not:
+
+    Runs whose encounters disagree
+      2/1 and 9/1  lines 9 and 10
+
+A run that disagrees with runs of two or more other loggers is *disputed*, and is set aside. If no
+contradiction has it yet, it gets one more. Being listed sets no other run aside.
+
+So some faults can still give wrong dates. A false note or a bad clock goes unnoticed if nothing
+contradicts it. A bad clock that only one logger disputes may be dated, and a longer chain through a
+run that's set aside isn't reported. In `trial --bad-clocks 1`, over seeds 0 to 99, 120 of 2.8 million
+readings miss their true times, and 20% get no date.
 
 ## How far to trust it
 ### Proved of the dates

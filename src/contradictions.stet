@@ -1,5 +1,6 @@
 // Finds the notes that can't all be true.
 import ./chain { Link, leading_to }
+import ./disagreements { Disagreement, disputed_runs }
 import ./evidence { Contradiction, is_suspect }
 import ./graph { Edge, Graph }
 import ./records { Run }
@@ -11,7 +12,8 @@ type Scope = fixes | pairs | notes | notes_and_reboots
 
 // Sets aside the runs of one contradiction after another, until what's left of the graph could all
 // be true. A chain doesn't show which of its notes or clocks is wrong, so all of its runs go.
-pub fn remove_all(edit graph: Graph) -> List<Contradiction> {
+// The runs that two other loggers dispute go too.
+pub fn remove_all(edit graph: Graph, pairs: [Disagreement]) -> List<Contradiction> {
   claim graph.log == old graph.log
   claim every found in result {
     found.limits == graph.limits and all_from(graph.log, found.links)
@@ -41,6 +43,17 @@ pub fn remove_all(edit graph: Graph) -> List<Contradiction> {
     }
   }
 
+  // This comes last so that it costs no other run its dates. What's left of the graph could all be
+  // true, so each pair has a run that's suspect already.
+  disputed = disputed_runs(pairs)
+  for pair in pairs {
+    if [pair.lower, pair.higher].any(run => disputed.has(run) and not suspects.has(run)) {
+      suspects.add_all(pair.contradiction.runs())
+      found.push(pair.contradiction)
+    }
+  }
+
+  graph.set_aside(suspects)
   found
 }
 

@@ -1,5 +1,6 @@
 import time
 import ./chain { cited_lines }
+import ./disagreements
 import ./logbook
 import ./records { Counter }
 
@@ -8,7 +9,9 @@ fn contradicting(notes: [Str], drift_ppm: Int = 100) -> List<List<Int>> {
   limits = "limits drift_ppm={drift_ppm} delay_ms=0 fix_error_ms=0"
   log = logbook.parse("{limits}\n{notes.join("\n")}")
   var graph = Graph.of(log)
-  remove_all(edit graph).map(found => cited_lines(found.links).sorted()).sorted()
+  remove_all(edit graph, disagreements.find_all(log))
+    .map(found => cited_lines(found.links).sorted())
+    .sorted()
 }
 
 expect contradicting([]) == []
@@ -100,6 +103,20 @@ test "a run that's in one contradiction takes no more of its neighbors down" {
     "encounter 1/1@5900 heard 3/1@100",
   ])
   expect found == [[2, 3]] or found == [[4, 5]]
+}
+
+test "a run that two loggers dispute gets a contradiction only if it has none" {
+  // 2/1 and 3/1 go first, and then 1/1 for disagreeing with both. 4/1 disagrees with just one.
+  expect contradicting([
+    "encounter 2/1@0 heard 3/1@0",
+    "encounter 2/1@900 heard 3/1@100",
+    "encounter 1/1@0 heard 2/1@0",
+    "encounter 1/1@500 heard 2/1@900",
+    "encounter 1/1@0 heard 3/1@0",
+    "encounter 1/1@500 heard 3/1@100",
+    "encounter 4/1@0 heard 3/1@0",
+    "encounter 4/1@500 heard 3/1@100",
+  ]) == [[2, 3], [4, 5]]
 }
 
 test "two runs whose own encounters disagree take no third run down" {

@@ -16,7 +16,7 @@ import ./truth {
 pub type Verdict =
   | dated(DateRange)
   | unanchored                 // No chain reaches a fix, or none that avoids contradicted runs.
-  | contradicted(number: Int)  // The run is on that contradiction's chain. They count from 1.
+  | contradicted(number: Int)  // The first whose chain the run is on. They count from 1.
 
 pub type Dating {
   pub readonly log: ProofOnly<Logbook>,
@@ -63,7 +63,7 @@ pub fn Dating.of(log: Logbook) -> Dating {
   var graph = Graph.of(log)
   runs = graph.tracks.map(track => track.run)
   pairs = disagreements.find_all(log)
-  found = contradictions.remove_all(edit graph)
+  found = contradictions.remove_all(edit graph, pairs)
   contradiction_numbers = number_runs(found)
   anchored = anchored_runs(log, found)
   earliest = tightest_chains(graph, :to_epoch)
@@ -92,7 +92,7 @@ fn number_runs(found: [Contradiction]) -> Map<Run, Int> {
 
   var numbers = Map<Run, Int>()
   for index, contradiction in found {
-    for run in contradiction.runs() { numbers[run] = index + 1 }
+    for run in contradiction.runs() { _ = numbers.get_or_insert(run, index + 1) }
   }
 
   numbers

@@ -2,7 +2,8 @@ import time
 import ./chain { cited_lines }
 import ./logbook
 import ./model {
-  Model, Sketch, avoiding, could_be_true, log_text, model_epoch, sketch_log, stamp_in,
+  Model, Quarrel, Sketch, avoiding, could_be_true, disagreeing, is_disputed_in, log_text,
+  model_epoch, sketch_log, stamp_in,
 }
 
 fn date_lines(lines: [Str]) -> Dating {
@@ -57,14 +58,28 @@ fn cited(sketches: [Sketch], links: [Link]) -> List<Sketch> {
   cited_lines(links).map(line => sketches[line - 1])
 }
 
-test "verdicts match the model's, and ranges are as narrow" (drawn: List<Sketch>) {
-  sketches = sketch_log(drawn)
+// No run is blamed twice, except by the one more contradiction that a disputed run may get.
+fn check_blame(sketches: [Sketch], found: [Contradiction]) {
+  pairs = disagreeing(sketches)
+  var blamed = Set<Run>()
+  for contradiction in found {
+    if blamed.has_any(contradiction.runs()) {
+      [run] = contradiction.runs().difference(blamed).keys() else panic("it's not for one run")
+      expect is_disputed_in(pairs, run)
+      expect cited(sketches, contradiction.links) is [:encounter(_, _), :encounter(_, _)]
+    }
+
+    blamed.add_all(contradiction.runs())
+  }
+}
+
+fn check_against_model(sketches: [Sketch]) {
   dating = Dating.of(logbook.parse(log_text(sketches)))
   expect dating.contradictions.is_empty() == could_be_true(sketches)
   for found in dating.contradictions { expect not could_be_true(cited(sketches, found.links)) }
+  check_blame(sketches, dating.contradictions)
 
   suspects = dating.contradictions.flat_map(found => found.runs().keys())
-  expect Set.of(suspects).size == suspects.size  // No run is blamed twice.
   trusted = avoiding(sketches, suspects)
   expect could_be_true(trusted)
 
@@ -74,7 +89,7 @@ test "verdicts match the model's, and ranges are as narrow" (drawn: List<Sketch>
     verdict = dating.verdict(at)
     if suspects.has(at.run) {
       expect verdict is :contradicted(number)
-        and dating.contradictions[number - 1].runs().has(at.run)
+        and dating.contradictions.find_where(found => found.runs().has(at.run)) == number - 1
     } else if model.range(slot) is some((earliest, latest)) {
       :dated(range) = verdict else panic("the model dates this stamp")
       expect range.earliest == earliest and range.latest == latest
@@ -87,3 +102,9 @@ test "verdicts match the model's, and ranges are as narrow" (drawn: List<Sketch>
     }
   }
 }
+
+test "verdicts match the model's, and ranges are as narrow" (drawn: List<Sketch>) {
+  check_against_model(sketch_log(drawn))
+}
+
+test "so they do when many runs disagree" (quarrel: Quarrel) { check_against_model(quarrel.log()) }

@@ -3,7 +3,7 @@ import ./chain { Link, leading_to, longest_tick, most_elapsed, shortest_tick }
 import ./corners { Corner, find_below }
 import ./evidence { Contradiction }
 import ./logbook { CitedNote, Logbook }
-import ./records { Limits, Run, Stamp }
+import ./records { Limits, LoggerId, Run, Stamp }
 import ./truth { is_from, lies_in }
 
 // The contradiction is made of two encounters between the runs, and their clocks.
@@ -53,6 +53,18 @@ pub fn find_all(log: Logbook) -> List<Disagreement> {
 
   found.sort_by(pair => (pair.lower, pair.higher))
   found
+}
+
+// The runs that disagree with runs of two or more other loggers.
+pub fn disputed_runs(pairs: [Disagreement]) -> Set<Run> {
+  var disputed = Set<Run>(), first_disputers = Map<Run, LoggerId>()
+  for pair in pairs {
+    for (run, other) in [(pair.lower, pair.higher), (pair.higher, pair.lower)] {
+      if first_disputers.get_or_insert(run, other.logger) != other.logger { disputed.add(run) }
+    }
+  }
+
+  disputed
 }
 
 // The lower run comes first in a key.
