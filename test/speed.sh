@@ -32,4 +32,20 @@ for fixes in "--receivers 0" "--receivers 2" "--receivers 24 --fix-hours 12"; do
   done
 done
 
+# Runs that last all year meet thousands of times, and any two of those encounters may disagree.
+for faults in "" "--bad-clocks 3"; do
+  simulate --run-hours 65535 $faults
+  check season.log "runs that last all year $faults"
+done
+
+# Trying every two of these would take minutes. Only the last two disagree.
+awk 'BEGIN {
+  print "limits drift_ppm=50 delay_ms=200 fix_error_ms=100"
+  for (i = 1; i <= 100000; i++) printf "encounter 1/1@%d heard 2/1@%d\n", i * 20001, i * 20000
+  print "encounter 1/1@2100000000 heard 2/1@2099900000"
+  print "encounter 1/1@2100000100 heard 2/1@2099900000"
+}' > pair.log
+check pair.log "two runs that meet 100,000 times"
+"$PROGRAM" date pair.log | grep -qx '  1/1 and 2/1  lines 100002 and 100003'
+
 exit $status
