@@ -23,6 +23,45 @@ test "a log that can't be read is refused" with scenarios {
   })
 }
 
+const whole_log = """
+  limits drift_ppm=50 delay_ms=200 fix_error_ms=100
+  reading 3/1@0 23.9
+  fix 2/1@600 2027-03-05T12:00:00Z
+  encounter 2/1@600 heard 3/1@7200
+
+  """
+
+fn cut_off_at(line: Int) -> CommandResult {
+  refusal("line {line}: the log may be cut off; if this line is whole, end it with a newline")
+}
+
+test "a log whose last line has no newline is refused" with scenarios {
+  command = each("date -", "explain - 3/1@0")
+  with_tool(() => {
+    expect run_command(command, input: whole_log.trim_suffix("00\n")) == cut_off_at(4)
+    expect run_command(command, input: "{whole_log}# copied on the 6th") == cut_off_at(5)
+  })
+}
+
+test "the whole of that log is dated" with scenarios {
+  expected = """
+    Readings dated: 1 of 1
+    Runs dated: 2 of 2
+    Contradictions: 0
+
+    When each run began
+      2/1  2027-03-05T11:49:58Z to 2027-03-05T11:50:02Z  chain 3
+      3/1  2027-03-05T09:59:57Z to 2027-03-05T10:00:03Z  chain 3>4
+
+    Readings
+      3/1@0  23.9  2027-03-05T09:59:57Z to 2027-03-05T10:00:03Z  chain 3>4
+
+    """
+  with_tool(() => {
+    expect run_command("date -", input: whole_log) == CommandResult { stdout: expected }
+  })
+}
+
 const ridge_report: Str = embed "../examples/ridge.report"
 
 test "the report has ranges, chains, undated runs and contradictions" with scenarios {
