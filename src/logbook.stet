@@ -52,6 +52,9 @@ pub fn parse(text: Str) -> Logbook {
     }
   }
 
+  // Every line that's read is whole.
+  claim if succeeds { text.ends_with("\n") }
+
   // No line is left out.
   claim if succeeds {
     every index, row in rows { result.has_line(index + 1, row) }

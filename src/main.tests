@@ -43,7 +43,33 @@ test "a log whose last line has no newline is refused" with scenarios {
   })
 }
 
-test "the whole of that log is dated" with scenarios {
+test "wherever a log is cut inside a line, that line is named" with scenarios {
+  log = "{whole_log} \n# Río Napo\r\nreading 3/1@60 24.1°\n".into_bytes()
+  with_tool(() => {
+    for size in 1..=log.size {
+      kept = log[..size]
+      outcome = run_command("date -", input: kept)
+      if kept.ends_with("\n") {
+        expect outcome.exit_code == 0
+      } else {
+        expect outcome == cut_off_at(kept.count(byte => byte == '\n') + 1)
+      }
+    }
+  })
+}
+
+test "a bad line before the cut is named first, and an empty log has no limits" with scenarios {
+  cut_line = "reading 3/1@60 24.1°".bytes[..20]  // It ends inside a character.
+  with_tool(() => {
+    expect run_command("date -", input: concat([whole_log, "fix 1/1@0 noon\n", cut_line]))
+      == refusal("line 5: {logbook.Problem.bad_time.message}")
+    expect run_command("date -", input: concat([whole_log, cut_line, "\n", cut_line]))
+      == refusal("the log isn't UTF-8 text")
+    expect run_command("date -") == refusal("line 1: {logbook.Problem.bad_limits.message}")
+  })
+}
+
+test "a log that ends with a newline is dated" with scenarios {
   expected = """
     Readings dated: 1 of 1
     Runs dated: 2 of 2
