@@ -4,9 +4,6 @@
 - **May the order of boots date a run?** A run that met nobody does lie between its logger's earlier
   and later boots. The spec has time spread through notes, so that run stays undated. The order of
   boots is used only to find contradictions.
-- **Should a log have to end with a newline?** It needn't, so a log that's cut off inside a number,
-  with `3/1@72` for `3/1@7200`, gives wrong dates unless another note contradicts it. Asking for the
-  newline would catch that, and would also refuse some logs that are written by hand.
 - **Should `explain` mention contradictions elsewhere in the log?** It exits with 1 for them, but
   prints only the one that its stamp's run is in, and not the caution that `date` gives.
 - **How bad a radio must the loggers cope with?** A batch whose receipts are all lost may go on by two
@@ -25,6 +22,7 @@
 5. Notes that could all be true are never called contradictory.
 6. Every reading in the log is in the report, with a range and its chains, or the reason it has none.
 7. Nothing that a logger records is lost on the way to the station, whatever the radio or the power does.
+8. A log that's cut off inside a line is refused, and gives no date.
 
 ## Other rules
 - A logger reads its sensor at boot and every hour, and sends a beacon every 15 minutes after boot.
@@ -44,4 +42,5 @@
   `before-year-0` or `after-year-9999`.
 - A reading's value is any one word with no control characters. A repeated reading is reported again.
 - Blank lines and lines that start with `#` are skipped. The limits may be repeated but not changed.
-- One malformed line refuses the whole log, as does a logger that hears itself.
+- One malformed line refuses the whole log, as does a logger that hears itself. The first bad
+  line is named, unless some whole line isn't UTF-8.

@@ -31,6 +31,9 @@ A *run* lasts from a boot until the power fails. The *stamp* `2/1@600` means log
 The limits say how far a clock's rate may stray, how long a beacon may take to be heard, and how far
 off a fix may be. The records after them may come in any order.
 
+Every line has to end with a newline, so that a log that's cut off inside a line is refused. A cut
+between lines can't be seen.
+
 ## The report
 [examples/ridge.report](examples/ridge.report) lists that log's contradictions, the runs that can't
 be dated, when the others began, and then every reading:

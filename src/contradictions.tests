@@ -7,7 +7,7 @@ import ./records { Counter }
 // The lines that each contradiction cites. The first note is on line 2.
 fn contradicting(notes: [Str], drift_ppm: Int = 100) -> List<List<Int>> {
   limits = "limits drift_ppm={drift_ppm} delay_ms=0 fix_error_ms=0"
-  log = logbook.parse("{limits}\n{notes.join("\n")}")
+  log = logbook.parse("{limits}\n{notes.join("\n")}\n")
   var graph = Graph.of(log)
   remove_all(edit graph, disagreements.find_all(log))
     .map(found => cited_lines(found.links).sorted())
@@ -140,6 +140,7 @@ test "one pass finds each pair whose clocks part, whichever is fast and whicheve
     encounter {second}
     encounter 1/2@50 heard 2/2@50
     encounter 1/2@90 heard 2/2@99
+
     """))
   expect cycles_in_pairs(graph).map(links => cited_lines(links)) == [[2, 4], [3, 6]]
 }

@@ -7,7 +7,7 @@ import ./model {
 }
 
 fn date_lines(lines: [Str]) -> Dating {
-  Dating.of(logbook.parse("limits drift_ppm=100 delay_ms=0 fix_error_ms=0\n{lines.join("\n")}"))
+  Dating.of(logbook.parse("limits drift_ppm=100 delay_ms=0 fix_error_ms=0\n{lines.join("\n")}\n"))
 }
 
 fn Dating.describe(self, stamp: Str) -> Text {

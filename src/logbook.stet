@@ -15,6 +15,7 @@ pub table Problem | message: Str {
   bad_time        | "expected a time such as 2027-01-01T06:00:00Z"
   bad_value       | "a value can't hold control characters"
   heard_itself    | "a logger can't hear its own beacon"
+  cut_off         | "the log may be cut off; if this line is whole, end it with a newline"
 }
 
 pub data BadLine { line: Int, problem: Problem }
@@ -69,6 +70,10 @@ pub fn parse(text: Str) -> Logbook {
       } else {
         limits_on(lines[done]) is none and record_on(lines[done]) is none
       }
+    }
+
+    if index == lines.size - 1 and not text.ends_with("\n") {
+      fail BadLine { line: index + 1, problem: :cut_off }
     }
 
     words = line.words().list()

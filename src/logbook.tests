@@ -18,7 +18,7 @@ test "any limits, reading and fix read back the same" (limits: Limits, at: Stamp
 }
 
 fn expect_refused(line: Str, problem: Problem) {
-  expect parse("{limits_line}{line}") fails BadLine { line: 2, problem }
+  expect parse("{limits_line}{line}\n") fails BadLine { line: 2, problem }
 }
 
 test "a bad line is refused" {

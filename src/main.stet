@@ -40,7 +40,12 @@ fn exit_code(dating: Dating) -> u8 {
 
 fn read_logbook(file: cli.FileOrDash) -> Logbook {
   bytes = io.reader_or_stdin(file.path()).read_all()
-  logbook.parse(bytes.utf8() else fail Refusal.not_text)
+  if bytes.utf8() is some(text) { return logbook.parse(text) }
+
+  // A log may be cut off inside a character. Its last line is then refused for having no newline.
+  whole_lines = bytes[..bytes.find_last('\n') else 0]
+  if whole_lines.utf8() is none { fail Refusal.not_text }
+  logbook.parse(bytes.utf8_lossy())
 }
 
 fn simulate(plan: Plan) -> u8 {

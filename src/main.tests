@@ -18,7 +18,7 @@ test "a log that can't be read is refused" with scenarios {
     expect run_command("date x") == refusal("\"x\": no such file or folder")
     expect run_command(
       "date -",
-      input: "limits drift_ppm=1 delay_ms=0 fix_error_ms=0\nfix 1/1@0 noon",
+      input: "limits drift_ppm=1 delay_ms=0 fix_error_ms=0\nfix 1/1@0 noon\n",
     ) == refusal("line 2: expected a time such as 2027-01-01T06:00:00Z")
   })
 }
@@ -102,6 +102,7 @@ const two_fixes = """
   fix 1/1@0 2027-01-01T00:00:00Z
   reading 1/1@43240 7
   fix 1/1@86480 2027-01-02T00:00:00Z
+
   """
 
 test "each end of a range may have its own chain" with scenarios {
@@ -119,6 +120,7 @@ test "the largest counters and limits don't overflow" with scenarios {
     fix 1/1@4294967295 9999-12-31T23:59:59Z
     encounter 4294967295/4294967295@0 heard 1/1@0
     reading 4294967295/4294967295@4294967295 7
+
     """
   with_tool(() => {
     expect run_command("date -", input: log).stdout

@@ -59,7 +59,7 @@ pub fn Quarrel.log(self) -> List<Sketch> {
   sketch_log(fixes + @meetings.map(((heard, sent)) => Sketch.encounter(heard, sent)) + @drawn)
 }
 
-pub fn log_text(sketches: [Sketch]) -> Text { sketches.map(sketch => sketch.text()).join("\n") }
+pub fn log_text(sketches: [Sketch]) -> Text { sketches.map(sketch => "{sketch.text()}\n").join("") }
 
 // Blanks out the notes that involve these runs. The other lines keep their numbers.
 pub fn avoiding(sketches: [Sketch], suspects: [Run]) -> List<Sketch> {

@@ -10,6 +10,7 @@ test "every cycle between fixes is found at once, from the shortest" {
     fix 2/1@0 2027-01-09T00:00:00Z
     fix 3/1@0 2027-01-01T00:00:00Z
     fix 3/1@0 2027-01-02T00:00:00Z
+
     """))
 
   var search = Search(graph, graph.note_edges, :from_epoch)
@@ -19,7 +20,7 @@ test "every cycle between fixes is found at once, from the shortest" {
 
 test "passing gains on ends a long search sooner, with the same distances" {
   season = simulate(Plan { seed: each(1, 2, 3), loggers: 8, days: 90, receivers: 0 })
-  fix = each("", "fix 4/12@0 2027-02-15T00:00:00Z")
+  fix = each("", "fix 4/12@0 2027-02-15T00:00:00Z\n")
   graph = Graph.of(logbook.parse(logbook.format(season.limits, season.collected) + fix))
   direction = each(Direction.all)
 
