@@ -262,18 +262,19 @@ test "a run that two boots of one logger dispute is listed, and still dated" wit
   })
 }
 
-test "two encounters may disagree though each agrees with the first" with scenarios {
-  log = """
-    limits drift_ppm=50 delay_ms=200 fix_error_ms=100
-    fix 1/1@0 2027-03-01T00:00:00Z
-    fix 2/1@0 2027-03-01T00:00:00Z
-    fix 2/1@100 2027-03-01T01:00:00Z
-    encounter 1/1@900 heard 2/1@900
-    encounter 1/1@500000 heard 2/1@500000
-    encounter 1/1@521600 heard 2/1@521630
-    reading 1/1@3600 21.5
+const late_disagreement = """
+  limits drift_ppm=50 delay_ms=200 fix_error_ms=100
+  fix 1/1@0 2027-03-01T00:00:00Z
+  fix 2/1@0 2027-03-01T00:00:00Z
+  fix 2/1@100 2027-03-01T01:00:00Z
+  encounter 1/1@900 heard 2/1@900
+  encounter 1/1@500000 heard 2/1@500000
+  encounter 1/1@521600 heard 2/1@521630
+  reading 1/1@3600 21.5
 
-    """
+  """
+
+test "two encounters may disagree though each agrees with the first" with scenarios {
   expected = """
     Readings dated: 1 of 1
     Runs dated: 1 of 2
@@ -300,7 +301,8 @@ test "two encounters may disagree though each agrees with the first" with scenar
 
     """
   with_tool(() => {
-    expect run_command("date -", input: log) == CommandResult { exit_code: 1, stdout: expected }
+    expect run_command("date -", input: late_disagreement)
+      == CommandResult { exit_code: 1, stdout: expected }
   })
 }
 
@@ -349,6 +351,37 @@ test "pairs are listed in numeric order, and only if they're beyond the limits" 
     """
   with_tool(() => {
     expect run_command("date -", input: log) == CommandResult { exit_code: 1, stdout: expected }
+  })
+}
+
+test "explain ends with the number of contradictions in the log" with scenarios {
+  undated = """
+    4/1@0  no date: no usable chain of notes reaches a satellite fix
+
+    Contradictions in this log: 3. A fault that only their runs could expose may remain.
+
+    """
+  dated = """
+    1/1@3600  2027-03-01T00:59:58Z to 2027-03-01T01:00:02Z  chain 2
+
+    The earliest that each counter was reached
+      2027-02-28T23:59:58Z  1/1@0           line 2: fix 1/1@0 2027-03-01T00:00:00.000Z
+      2027-03-01T00:59:58Z  1/1@3600        the clock of 1/1 counted from 0 to 3600
+
+    The latest that each counter was reached
+      2027-03-01T00:00:01Z  1/1@0           line 2: fix 1/1@0 2027-03-01T00:00:00.000Z
+      2027-03-01T01:00:01Z  1/1@3600        the clock of 1/1 counted from 0 to 3600
+
+    The range ends one tick later, since the counter showed 3600 for that long.
+
+    Contradictions in this log: 1. A fault that only their runs could expose may remain.
+
+    """
+  with_tool(() => {
+    expect run_command("explain - 4/1@0", input: disputed_log)
+      == CommandResult { exit_code: 1, stdout: undated }
+    expect run_command("explain - 1/1@3600", input: late_disagreement)
+      == CommandResult { exit_code: 1, stdout: dated }
   })
 }
 
