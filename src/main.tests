@@ -1,6 +1,7 @@
 // These tests run the real main on a simulated machine.
 import time
 import server/scenarios { CommandResult, run_command }
+import ./model { Sketch, Slot, could_be_true, log_text, sketch_log, stamp_in }
 import ./printed { section }
 
 const ridge_log: Str = embed "../examples/ridge.log"
@@ -382,6 +383,27 @@ test "explain ends with the number of contradictions in the log" with scenarios 
       == CommandResult { exit_code: 1, stdout: undated }
     expect run_command("explain - 1/1@3600", input: late_disagreement)
       == CommandResult { exit_code: 1, stdout: dated }
+  })
+}
+
+test "a command that exits with 1 for a log says how many contradictions it has" (
+  drawn: List<Sketch>,
+  slot: Slot,
+) with scenarios {
+  sketches = sketch_log(drawn)
+  with_tool(() => {
+    dated = run_command("date -", input: log_text(sketches))
+    explained = run_command("explain - {stamp_in(slot)}", input: log_text(sketches))
+    count = dated.stdout.lines()[2].trim_prefix("Contradictions: ")
+    if could_be_true(sketches) {
+      expect dated.exit_code == 0 and explained.exit_code == 0
+      expect count == "0" and not explained.stdout.contains("Contradiction")
+    } else {
+      expect dated.exit_code == 1 and explained.exit_code == 1 and count != "0"
+      expect explained.stdout.ends_with(
+        "\n\nContradictions in this log: {count}. A fault that only their runs could expose may remain.\n"
+      )
+    }
   })
 }
 
