@@ -4,8 +4,6 @@
 - **May the order of boots date a run?** A run that met nobody does lie between its logger's earlier
   and later boots. The spec has time spread through notes, so that run stays undated. The order of
   boots is used only to find contradictions.
-- **Should `explain` mention contradictions elsewhere in the log?** It exits with 1 for them, but
-  prints only the one that its stamp's run is in, and not the caution that `date` gives.
 - **How bad a radio must the loggers cope with?** A batch whose receipts are all lost may go on by two
   routes, and only the station drops such copies. With `--loggers 100 --loss 70`, the outboxes end
   with ten copies of each record, and 80% of the readings are still in the forest. At `--loss 60` it's

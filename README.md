@@ -45,7 +45,8 @@ be dated, when the others began, and then every reading:
 A chain is the log's line numbers, from a fix to the reading. Where there are two, the first gives
 the earliest time and the second the latest. No run on a contradiction's chain is dated, or helps to
 date another: it's *set aside*. A run that's on several is referred to the first. Delete the line
-that you distrust, and date the log again.
+that you distrust, and date the log again. `explain` ends with the number of contradictions in the
+log, if it has any.
 
 Two runs *disagree* if some two encounters between them, heard in either direction, can't both be
 true. After the runs that can't be dated, the report lists every such pair, set aside or not:

@@ -14,7 +14,12 @@ pub fn explain(dating: Dating, at: Stamp) -> Text {
     :contradicted(number) => "\n{describe_contradiction(number, dating.contradictions[number - 1])}"
   }
 
-  "{at}  {describe_verdict(verdict)}\n{details}"
+  "{at}  {describe_verdict(verdict)}\n{details}{caution(dating.contradictions.size)}"
+}
+
+fn caution(contradictions: Int) -> Text {
+  if contradictions == 0 { return "" }
+  "\nContradictions in this log: {contradictions}. A fault that only their runs could expose may remain.\n"
 }
 
 fn explain_earliest(links: [Link], limits: Limits) -> Text {

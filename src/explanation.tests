@@ -37,8 +37,16 @@ test "an explanation agrees with the report, and its steps add up to its range" 
   var printed = List<u8>()
   report.write(log, dating, piece => printed.extend(piece))
 
+  count = dating.contradictions.size
+  ending = if count == 0 {
+    ""
+  } else {
+    "\nContradictions in this log: {count}. A fault that only their runs could expose may remain.\n"
+  }
+
   for slot in 0..model_epoch {
-    output = explain(dating, stamp_in(slot))
+    whole = explain(dating, stamp_in(slot))
+    output = whole.strip_suffix(ending) else panic("it ends with the number of contradictions")
     verdict = output.lines()[0].strip_prefix("{stamp_in(slot)}  ") else panic("the stamp is first")
     expect printed.contains("\n  {stamp_in(slot)}  0  {verdict}\n")
 

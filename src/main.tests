@@ -168,7 +168,8 @@ test "explain walks from a fix to the stamp" with scenarios {
 test "explain says why a stamp has no date" with scenarios {
   with_tool(() => {
     expect run_command("explain ridge.log 3/2@0").stdout
-      == "3/2@0  no date: no usable chain of notes reaches a satellite fix\n"
+      == "3/2@0  no date: no usable chain of notes reaches a satellite fix\n\n"
+        + "Contradictions in this log: 1. A fault that only their runs could expose may remain.\n"
     expect run_command("explain ridge.log 5/1@0").stdout.contains("line 8: encounter 5/1@40")
     expect run_command("explain ridge.log 3/3@0") == refusal("the log has nothing at 3/3@0")
     expect run_command("explain ridge.log 3") == refusal(logbook.Problem.bad_stamp.message)
