@@ -21,11 +21,26 @@ pub fn find_below(lows: [Corner], highs: [Corner]) -> (Int, Int)? {
   (low, highs.find(above) else panic("it's one of the highs"))
 }
 
+spec fn is_in_order(corners: [Corner]) -> Bool {
+  every i in 0..corners.size, j in i..corners.size { corners[i].x <= corners[j].x }
+}
+
 // Passes the corners in order of x, which leaves only y and z to compare.
 fn sweep(lows: [Corner], highs: [Corner]) -> Corner? {
-  var passed = Staircase {}, next = 0
-  for high in highs {
+  proved require is_in_order(lows) and is_in_order(highs)
+  claim if result is none {
+    every low in lows, high in highs { not low.is_below(high) }
+  }
+
+  var passed = Staircase { steps: [] }, next = 0
+  for index, high in highs {
+    invariant 0 <= next <= lows.size
+    invariant every done in 0..next { passed.covers(lows[done]) }
+    invariant every low in lows, done in highs[..index] { not low.is_below(done) }
+
     while next < lows.size and lows[next].x < high.x {
+      invariant every done in 0..next { passed.covers(lows[done]) }
+
       passed.add(lows[next])
       next += 1
     }
@@ -37,13 +52,27 @@ fn sweep(lows: [Corner], highs: [Corner]) -> Corner? {
 }
 
 // Of the corners that were added, those that no other is below in both y and z.
-type Staircase { steps: List<Corner> = [] }  // y falls as z rises
+type Staircase { steps: List<Corner> }
+  claim every i in 0..@steps.size, j in i..@steps.size {
+    @steps[i].y >= @steps[j].y and @steps[i].z <= @steps[j].z
+  }
+
+spec fn Staircase.covers(self, corner: Corner) -> Bool {
+  any step in @steps { step.y <= corner.y and step.z <= corner.z }
+}
 
 fn Staircase.has_below(self, y: i128, z: i128) -> Bool {
+  claim result == any step in @steps { step.y < y and step.z < z }
+
   @steps.get(@steps.partition_point(step => step.y >= y)) is some(step) and step.z < z
 }
 
 fn Staircase.add(edit self, corner: Corner) {
+  claim @covers(corner)
+  claim every other: Corner {
+    if (old self).covers(other) { @covers(other) }
+  }
+
   if @has_below(corner.y, corner.z) { return }
   start = @steps.partition_point(step => step.z < corner.z)
   end = @steps.partition_point(step => step.y >= corner.y)

@@ -64,6 +64,7 @@ pub fn parse(text: Str) -> Logbook {
   lines = text.trim_prefix("\u{feff}").lines()
   var logbook: Logbook? = none
   for index, line in lines {
+    invariant index < lines.size or logbook is none or text.ends_with("\n")
     invariant every done in 0..index {
       if logbook is some(started) {
         started.has_line(done + 1, lines[done])
