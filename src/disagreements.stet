@@ -4,10 +4,12 @@ import ./corners { Corner, find_below }
 import ./evidence { Contradiction }
 import ./logbook { CitedNote, Logbook }
 import ./records { Limits, LoggerId, Run, Stamp }
-import ./truth { is_from, lies_in }
+import ./truth { all_from, is_from, lies_in }
 
 // The contradiction is made of two encounters between the runs, and their clocks.
 pub data Disagreement { lower: Run, higher: Run, contradiction: Contradiction }
+
+pub spec fn Disagreement.runs(self) -> (Run, Run) { (@lower, @higher) }
 
 // The link is one of the log's encounters, taken from one of its runs to the other.
 spec fn leads(log: Logbook, link: Link, from: Run, to: Run) -> Bool {
@@ -39,36 +41,146 @@ pub spec fn is_disputed(log: Logbook, run: Run) -> Bool {
   }
 }
 
+// The pair's contradiction is under the log's limits, and its only notes are two of the log's
+// encounters between those runs.
+pub spec fn Disagreement.is_shown_by(self, log: Logbook) -> Bool {
+  links = @contradiction.links
+  @contradiction.limits == log.limits
+    and all_from(log, links)
+    and any there in links, back in links {
+      leads(log, there, @lower, @higher)
+        and leads(log, back, @higher, @lower)
+        and every link in links { link == there or link == back or link is :clock(_, _, _) }
+    }
+}
+
+pub spec fn are_listed(pairs: [Disagreement], a: Run, b: Run) -> Bool {
+  any pair in pairs {
+    (pair.lower == a and pair.higher == b) or (pair.lower == b and pair.higher == a)
+  }
+}
+
+pub spec fn lists_all(pairs: [Disagreement], log: Logbook) -> Bool {
+  every a: Run, b: Run {
+    if disagree(log, a, b) { are_listed(pairs, a, b) }
+  }
+}
+
 // Gives each pair of runs that disagree once, in order.
 pub fn find_all(log: Logbook) -> List<Disagreement> {
+  claim every pair in result { pair.is_shown_by(log) }
+  claim lists_all(result, log)
+  claim every pair in result { pair.lower <= pair.higher }
+  claim every i in 1..result.size { result[i - 1].runs() < result[i].runs() }
+
   var found = List<Disagreement>()
-  for (lower, higher), notes in encounters_by_pair(log.notes) {
-    outward = notes.map(cited => leaving(lower, cited))
-    homeward = notes.map(cited => leaving(higher, cited))
-    (there, back) = find_clash(outward, homeward, log.limits) else continue
-    links = leading_to(there, stamps_of(back).0) + leading_to(back, stamps_of(there).0)
-    contradiction = Contradiction.of(links, log.limits) else panic("a clash is a contradiction")
-    found.push(Disagreement { lower, higher, contradiction })
+  by_pair = encounters_by_pair(log.notes)
+  met = by_pair.keys().sorted()
+  prove every i in 1..met.size { met[i - 1] < met[i] }
+  for index, (lower, higher) in met {
+    invariant every (a, b) in met[..index] {
+      if disagree(log, a, b) { are_listed(found, a, b) }
+    }
+
+    invariant every i in 1..found.size { found[i - 1].runs() < found[i].runs() }
+    invariant if found.last() is some(last) { index > 0 and last.runs() <= met[index - 1] }
+
+    notes = by_pair.get((lower, higher)) else panic("it's one of the keys")
+    if find_between(lower, higher, notes, log) is some(pair) { found.push(pair) }
   }
 
-  found.sort_by(pair => (pair.lower, pair.higher))
+  prove every a: Run, b: Run {
+    if disagree(log, a, b) { disagree(log, b, a) }
+  }
+
+  prove every a: Run, b: Run {
+    if a <= b and disagree(log, a, b) { by_pair.has((a, b)) }
+  }
+
+  prove every a: Run, b: Run {
+    if a <= b and disagree(log, a, b) { are_listed(found, a, b) }
+  }
+
   found
+}
+
+fn find_between(lower: Run, higher: Run, notes: [CitedNote], log: Logbook) -> Disagreement? {
+  proved require every cited in notes { log.notes.has(cited) and is_between(cited, lower, higher) }
+  proved require every cited in log.notes {
+    if is_between(cited, lower, higher) { notes.has(cited) }
+  }
+
+  claim if result is some(pair) {
+    pair.lower == lower and pair.higher == higher and pair.is_shown_by(log)
+  }
+
+  claim if disagree(log, lower, higher) { result is not none }
+
+  outward = notes.map(cited => leaving(lower, cited))
+  homeward = notes.map(cited => leaving(higher, cited))
+  prove every link in outward { leads(log, link, lower, higher) }
+  prove every link in homeward { leads(log, link, higher, lower) }
+  prove every link: Link {
+    if lower != higher and leads(log, link, lower, higher) { outward.has(link) }
+  }
+
+  prove every link: Link {
+    if lower != higher and leads(log, link, higher, lower) { homeward.has(link) }
+  }
+
+  (there, back) = try find_clash(outward, homeward, log.limits)
+  links = leading_to(there, stamps_of(back).0) + leading_to(back, stamps_of(there).0)
+  prove links.has(there) and links.has(back)
+  prove all_from(log, links)
+  contradiction = Contradiction.of(links, log.limits) else panic("a clash is a contradiction")
+  Disagreement { lower, higher, contradiction }
 }
 
 // The runs that disagree with runs of two or more other loggers.
 pub fn disputed_runs(pairs: [Disagreement]) -> Set<Run> {
-  var disputed = Set<Run>(), first_disputers = Map<Run, LoggerId>()
-  for pair in pairs {
-    for (run, other) in [(pair.lower, pair.higher), (pair.higher, pair.lower)] {
-      if first_disputers.get_or_insert(run, other.logger) != other.logger { disputed.add(run) }
+  claim every run: Run, a: Run, b: Run {
+    if a.logger != b.logger and are_listed(pairs, run, a) and are_listed(pairs, run, b) {
+      result.has(run)
     }
+  }
+
+  var disputed = Set<Run>(), first_disputers = Map<Run, LoggerId>()
+  sides =
+    pairs.map(pair => (pair.lower, pair.higher)) + pairs.map(pair => (pair.higher, pair.lower))
+  prove every a: Run, b: Run {
+    if are_listed(pairs, a, b) { sides.has((a, b)) }
+  }
+
+  for index, (run, other) in sides {
+    invariant every (a, b) in sides[..index] {
+      disputed.has(a) or first_disputers.get(a) == b.logger
+    }
+
+    if first_disputers.get_or_insert(run, other.logger) != other.logger { disputed.add(run) }
   }
 
   disputed
 }
 
+spec fn is_between(cited: CitedNote, a: Run, b: Run) -> Bool {
+  :encounter(encounter) = cited.note else return false
+  runs = (encounter.heard.run, encounter.sent.run)
+  runs == (a, b) or runs == (b, a)
+}
+
 // The lower run comes first in a key.
 fn encounters_by_pair(notes: [CitedNote]) -> Map<(Run, Run), List<CitedNote>> {
+  claim every (lower, higher), group in result {
+    lower <= higher
+      and every cited in group { notes.has(cited) and is_between(cited, lower, higher) }
+  }
+
+  claim every cited in notes, lower: Run, higher: Run {
+    if lower <= higher and is_between(cited, lower, higher) {
+      result.get((lower, higher)) is some(group) and group.has(cited)
+    }
+  }
+
   var by_pair = Map<(Run, Run), List<CitedNote>>()
   for cited in notes {
     :encounter(encounter) = cited.note else continue
@@ -97,21 +209,66 @@ fn stamps_of(link: Link) -> (Stamp, Stamp) {
 // chosen, each link has its own share of that total, and a corner holds its share for each choice.
 // Both being longest needs no trying: if that total were the greatest, it would be positive.
 fn find_clash(outward: [Link], homeward: [Link], limits: Limits) -> (Link, Link)? {
-  (short, long) = (shortest_tick(limits), longest_tick(limits))
-  lows = outward.map(link => Corner {
-    x: share(link, long, short, limits),
-    y: share(link, short, long, limits),
-    z: share(link, short, short, limits),
-  })
+  claim if result is some((there, back)) { outward.has(there) and homeward.has(back) }
+  claim if result is none {
+    every there in outward, back in homeward { not clash(there, back, limits) }
+  }
 
-  highs = homeward.map(link => Corner {
-    x: -share(link, short, long, limits),
-    y: -share(link, long, short, limits),
-    z: -share(link, short, short, limits),
-  })
+  lows = outward.map(link => low_corner(link, limits))
+  highs = homeward.map(link => high_corner(link, limits))
+  prove every i in 0..outward.size, j in 0..homeward.size {
+    if clash(outward[i], homeward[j], limits) { lows[i].is_below(highs[j]) }
+  } by {
+    clash_is_below(outward[i], homeward[j], limits)
+  }
 
   (there, back) = try find_below(lows, highs)
   (outward[there], homeward[back])
+}
+
+fn low_corner(there: Link, limits: Limits) -> Corner {
+  (short, long) = (shortest_tick(limits), longest_tick(limits))
+  Corner {
+    x: share(there, long, short, limits),
+    y: share(there, short, long, limits),
+    z: share(there, short, short, limits),
+  }
+}
+
+fn high_corner(back: Link, limits: Limits) -> Corner {
+  (short, long) = (shortest_tick(limits), longest_tick(limits))
+  Corner {
+    x: -share(back, short, long, limits),
+    y: -share(back, long, short, limits),
+    z: -share(back, short, short, limits),
+  }
+}
+
+proof fn clash_is_below(there: Link, back: Link, limits: Limits) {
+  claim if clash(there, back, limits) {
+    low_corner(there, limits).is_below(high_corner(back, limits))
+  }
+
+  if clash(there, back, limits) {
+    (short, long) = (shortest_tick(limits), longest_tick(limits))
+    prove short <= long
+    shares_add_up(there, back, long, short, limits)
+    shares_add_up(there, back, short, long, limits)
+    shares_add_up(there, back, short, short, limits)
+  }
+}
+
+proof fn shares_add_up(there: Link, back: Link, home_tick: Int, away_tick: Int, limits: Limits) {
+  require clash(there, back, limits)
+  require shortest_tick(limits) <= home_tick <= longest_tick(limits)
+  require shortest_tick(limits) <= away_tick <= longest_tick(limits)
+  claim share(there, home_tick, away_tick, limits) + share(back, away_tick, home_tick, limits) < 0
+
+  ((left, arrived), (turned, returned)) = (stamps_of(there), stamps_of(back))
+  (away, home) =
+    (Int(turned.counter) - Int(arrived.counter), Int(left.counter) - Int(returned.counter))
+  prove away * away_tick <= most_elapsed(away, limits)
+  prove home * home_tick <= most_elapsed(home, limits)
 }
 
 // The bound from one run's boot to the other's by way of this link, if their ticks are this long.
