@@ -1,6 +1,6 @@
 // Finds the notes that can't all be true.
 import ./chain { Link, leading_to }
-import ./disagreements { Disagreement, disputed_runs }
+import ./disagreements { Disagreement, disputed_runs, is_disputed, lists_all }
 import ./evidence { Contradiction, is_suspect }
 import ./graph { Edge, Graph }
 import ./records { Run }
@@ -14,6 +14,8 @@ type Scope = fixes | pairs | notes | notes_and_reboots
 // be true. A chain doesn't show which of its notes or clocks is wrong, so all of its runs go.
 // The runs that two other loggers dispute go too.
 pub fn remove_all(edit graph: Graph, pairs: [Disagreement]) -> List<Contradiction> {
+  proved require every pair in pairs { pair.is_shown_by(graph.log) }
+  proved require lists_all(pairs, graph.log)
   claim graph.log == old graph.log
   claim every found in result {
     found.limits == graph.limits and all_from(graph.log, found.links)
@@ -23,13 +25,15 @@ pub fn remove_all(edit graph: Graph, pairs: [Disagreement]) -> List<Contradictio
     if is_suspect(result, run) { graph.avoids(run) }
   }
 
+  claim every run: Run {
+    if is_disputed(graph.log, run) { is_suspect(result, run) }
+  }
+
   var found = List<Contradiction>(), suspects = Set<Run>()
   for scope in Scope.all {
     while first_cycles(graph, scope) is some(cycles) {
       for links in cycles {
-        invariant every run: Run {
-          if is_suspect(found, run) { suspects.has(run) }
-        }
+        invariant every run: Run { is_suspect(found, run) == suspects.has(run) }
 
         contradiction = Contradiction.of(links, graph.limits) else panic("the cycle is negative")
 
@@ -46,7 +50,12 @@ pub fn remove_all(edit graph: Graph, pairs: [Disagreement]) -> List<Contradictio
   // This comes last so that it costs no other run its dates. What's left of the graph could all be
   // true, so each pair has a run that's suspect already.
   disputed = disputed_runs(pairs)
-  for pair in pairs {
+  for index, pair in pairs {
+    invariant every run: Run { is_suspect(found, run) == suspects.has(run) }
+    invariant every done in pairs[..index], run in disputed {
+      if run == done.lower or run == done.higher { suspects.has(run) }
+    }
+
     if [pair.lower, pair.higher].any(run => disputed.has(run) and not suspects.has(run)) {
       suspects.add_all(pair.contradiction.runs())
       found.push(pair.contradiction)

@@ -2,7 +2,7 @@
 import ./anchors { anchored_runs, is_usable }
 import ./chain { Link }
 import ./contradictions
-import ./disagreements { Disagreement, is_disputed }
+import ./disagreements { Disagreement, is_disputed, lists_all }
 import ./evidence { Contradiction, DateRange, is_suspect }
 import ./graph { Graph }
 import ./logbook { Logbook }
@@ -17,6 +17,12 @@ pub type Verdict =
   | dated(DateRange)
   | unanchored                 // No chain reaches a fix, or none that avoids contradicted runs.
   | contradicted(number: Int)  // The first whose chain the run is on. They count from 1.
+
+spec fn is_first_with(found: [Contradiction], number: Int, run: Run) -> Bool {
+  1 <= number <= found.size
+    and passes_through(found[number - 1].links, run)
+    and every earlier in 0..number - 1 { not passes_through(found[earlier].links, run) }
+}
 
 pub type Dating {
   pub readonly log: ProofOnly<Logbook>,
@@ -36,14 +42,23 @@ pub type Dating {
     found.limits == @log.limits and all_from(@log, found.links)
   }
 
+  // Just the pairs that disagree are listed, once each, in order, with two encounters that show it.
+  claim lists_all(@disagreements, @log)
+  claim every pair in @disagreements { pair.is_shown_by(@log) and pair.lower <= pair.higher }
+  claim every i in 1..@disagreements.size {
+    @disagreements[i - 1].runs() < @disagreements[i].runs()
+  }
+
+  claim every run: Run {
+    if is_disputed(@log, run) { is_suspect(@contradictions, run) }
+  }
+
   // The runs on contradictions' chains are the ones with numbers, and the searches leave them out.
   claim every run: Run {
     @contradiction_numbers.has(run) == is_suspect(@contradictions, run)
   }
   claim every run, _ in @contradiction_numbers { @earliest.avoids(run) and @latest.avoids(run) }
-  claim every run, number in @contradiction_numbers {
-    1 <= number <= @contradictions.size and passes_through(@contradictions[number - 1].links, run)
-  }
+  claim every run, number in @contradiction_numbers { is_first_with(@contradictions, number, run) }
 
   claim every links: List<Link>, at: Stamp {
     if is_usable(@log, @contradictions, links, at) { @anchored.has(at.run) }
@@ -86,9 +101,7 @@ fn number_runs(found: [Contradiction]) -> Map<Run, Int> {
     if is_suspect(found, run) { result.has(run) }
   }
 
-  claim every run, number in result {
-    1 <= number <= found.size and passes_through(found[number - 1].links, run)
-  }
+  claim every run, number in result { is_first_with(found, number, run) }
 
   var numbers = Map<Run, Int>()
   for index, contradiction in found {
@@ -163,13 +176,9 @@ pub fn Dating.verdict(self, at: Stamp) -> Verdict {
     }
   }
 
-  // The runs on contradictions' chains, and no others, are referred to a contradiction that they're
-  // in.
+  // The runs on contradictions' chains, and no others, are referred to the first that they're in.
   claim (result is :contradicted(_)) == is_suspect(@contradictions, at.run)
-  claim if result is :contradicted(number) {
-    1 <= number <= @contradictions.size
-      and passes_through(@contradictions[number - 1].links, at.run)
-  }
+  claim if result is :contradicted(number) { is_first_with(@contradictions, number, at.run) }
 
   // A stamp is dated exactly when a usable chain reaches it.
   claim if result is :dated(range) { is_usable(@log, @contradictions, range.latest_chain, at) }
