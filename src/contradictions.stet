@@ -33,8 +33,6 @@ pub fn remove_all(edit graph: Graph, pairs: [Disagreement]) -> List<Contradictio
   for scope in Scope.all {
     while first_cycles(graph, scope) is some(cycles) {
       for links in cycles {
-        invariant every run: Run { is_suspect(found, run) == suspects.has(run) }
-
         contradiction = Contradiction.of(links, graph.limits) else panic("the cycle is negative")
 
         // A run that's already suspect may be to blame here too, so the others are spared.

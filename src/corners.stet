@@ -33,14 +33,10 @@ fn sweep(lows: [Corner], highs: [Corner]) -> Corner? {
   }
 
   var passed = Staircase { steps: [] }, next = 0
-  for index, high in highs {
-    invariant 0 <= next <= lows.size
+  for high in highs {
     invariant every done in 0..next { passed.covers(lows[done]) }
-    invariant every low in lows, done in highs[..index] { not low.is_below(done) }
 
     while next < lows.size and lows[next].x < high.x {
-      invariant every done in 0..next { passed.covers(lows[done]) }
-
       passed.add(lows[next])
       next += 1
     }

@@ -147,10 +147,6 @@ pub fn disputed_runs(pairs: [Disagreement]) -> Set<Run> {
   var disputed = Set<Run>(), first_disputers = Map<Run, LoggerId>()
   sides =
     pairs.map(pair => (pair.lower, pair.higher)) + pairs.map(pair => (pair.higher, pair.lower))
-  prove every a: Run, b: Run {
-    if are_listed(pairs, a, b) { sides.has((a, b)) }
-  }
-
   for index, (run, other) in sides {
     invariant every (a, b) in sides[..index] {
       disputed.has(a) or first_disputers.get(a) == b.logger
@@ -251,7 +247,6 @@ proof fn clash_is_below(there: Link, back: Link, limits: Limits) {
 
   if clash(there, back, limits) {
     (short, long) = (shortest_tick(limits), longest_tick(limits))
-    prove short <= long
     shares_add_up(there, back, long, short, limits)
     shares_add_up(there, back, short, long, limits)
     shares_add_up(there, back, short, short, limits)
