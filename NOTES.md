@@ -1,13 +1,7 @@
 # Notes
 
 ## Open questions about the spec
-- **May the order of boots date a run?** A run that met nobody does lie between its logger's earlier
-  and later boots. The spec has time spread through notes, so that run stays undated. The order of
-  boots is used only to find contradictions.
-- **How bad a radio must the loggers cope with?** A batch whose receipts are all lost may go on by two
-  routes, and only the station drops such copies. With `--loggers 100 --loss 70`, the outboxes end
-  with ten copies of each record, and 80% of the readings are still in the forest. At `--loss 60` it's
-  2%. A logger could drop what it already holds, at the cost of an index in flash.
+None.
 
 ## Rules that must always hold
 1. If the clocks and the notes keep to the stated limits, my reading's true time is inside its range.
@@ -32,6 +26,8 @@
 - Times are UTC without leap seconds. For a season that has one, add 1000 to `fix_error_ms`.
 - A fix's time is read to the microsecond, and finer digits are dropped. Second 60 is accepted only
   at the end of June 30 or December 31, and is read as the start of the next day.
+- The order of boots dates no run, even one that lies between two dated boots. It's used only to
+  find contradictions.
 - Each event is allowed a whole tick, so a boot that begins less than a tick before the previous
   run's last event isn't called a contradiction. Two encounters get the same allowance.
 - The contradictions that are added for disputed runs come after all the others. Each is made of the

@@ -14,8 +14,11 @@ reading a date range with the chain that supports it.
 
 `simulate --help` lists the options, and `-` reads a log from standard input. The exit code is 1 if
 notes contradict each other, or a trial has a range that misses or a reading that's lost. It's 2 for
-bad input. A hundred loggers' year, of 700,000 readings, is dated in a few seconds, or in about ten
-if it has no fixes.
+bad input. A hundred loggers' year, of 700,000 readings, is dated in a few seconds, even if its runs
+last all year. With no fixes or with false ones, it can take fifteen.
+
+A large forest falls behind when about 70% of packets are lost. With `--loggers 100 --loss 70`, 80% of
+the readings are still in the forest when the season ends. At `--loss 60` it's 2%.
 
 ## The log
 A *run* lasts from a boot until the power fails. The *stamp* `2/1@600` means logger 2, boot 1, with
@@ -76,19 +79,25 @@ readings miss their true times, and 20% get no date.
 - Both ends of every range come from an unbroken chain that starts at a satellite fix. It passes
   from one run to another only by a note, so two boots are never taken for one run.
 - No range's chain passes through a run that's on a contradiction's chain. Each stamp of such a run,
-  and no other, is referred to a contradiction that its run is in.
+  and no other, is referred to the first contradiction that its run is in.
+- If the bounds of two encounters and their runs' clocks add up to an impossibility, that pair of runs
+  is listed. No pair is listed twice, they're in order, and each comes with two of the log's
+  encounters between its runs that can't both be true.
+- A run that disagrees in that way with runs of two other loggers is never dated, and no range's
+  chain passes through it.
 - Any other stamp is called unanchored only if no chain of the log's notes reaches it from a fix
   without passing through such a run.
-- Reading a log leaves out no reading or note, and every stamp in it can be looked up.
+- Reading a log leaves out no reading or note, and every stamp in it can be looked up. A log is
+  only read if it ends with a newline.
 
-These proofs stop at the log's lines on one side, and at each stamp's verdict on the other. What the
-words of one line mean, and all that's printed, are only tested.
+These proofs stop at the log's lines on one side, and at each stamp's verdict and the list of pairs
+on the other. What the words of one line mean, and all that's printed, are only tested.
 
 They also cover only the calls that return, and lean on these checks, which are made on every call.
 If one fails, the program panics and gives no date.
 - The search has to find both chains for each stamp of an anchored run.
 - Each chain has to join up, and a range's can't use the order of boots.
-- A contradiction's chain has to add up to an impossibility.
+- A contradiction's chain has to add up to an impossibility, and so do a listed pair's two encounters.
 
 ### Proved of the loggers
 - Booting gives a logger a higher boot number, and keeps its waiting records. Nothing lowers that
@@ -101,14 +110,18 @@ and not of the simulated forest. It supposes that no packet is altered or forged
 fails between a logger's steps. It doesn't say that a record ever arrives.
 
 ### Only tested
-- The search notices whenever the notes contradict each other, blames no run twice, and finds the
-  narrowest ranges that its bounds allow. It's compared with a slow model, on generated logs of six
-  runs. It also ends, and passes the checks above.
-- A season with false fixes, bad clocks or no fixes takes at most six times as long as a clean one.
-- What `date` and `explain` print. For those logs, the tests read the text back, follow each chain
-  and contradiction by its line numbers, and compare every date and count with the model. They check
-  that every reading is there, in order. For simulated seasons, they compare the printed ranges with
-  the true times.
+- The search notices whenever the notes contradict each other, and finds the narrowest ranges that
+  its bounds allow. It blames no run twice, except in the contradiction that's added for a disputed
+  run, which sets no other run aside. It's compared with a slow model, on generated logs of six runs.
+  It also ends, and passes the checks above.
+- An encounter's bounds are no looser than the limits and a whole tick at each end call for, so that
+  no disagreement hides in them.
+- A season with false fixes, bad clocks, no fixes or year-long runs takes at most six times as long as
+  a clean one.
+- What `date` and `explain` print. For those logs, the tests read the text back, follow each chain,
+  contradiction and listed pair by its line numbers, and compare every date and count with the model.
+  They check that every reading is there, in order. For simulated seasons, they compare the printed
+  ranges with the true times.
 - How a line's stamps, times and limits are read, and which lines are refused.
 - Loggers take their readings and notes when they should, and every record reaches the station once
   the radio works.
@@ -122,5 +135,6 @@ fails between a logger's steps. It doesn't say that a record ever arrives.
 | forest, crystal, trial | the simulated network, power and clocks, and marking against them |
 | records, logbook | what's recorded, and the log's text |
 | graph, search, anchors, contradictions, dating | finding chains |
+| disagreements, corners | finding the runs whose encounters disagree |
 | chain, evidence, truth | the proved arithmetic that turns chains into dates |
 | report, explanation, main | the command |
