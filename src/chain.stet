@@ -130,7 +130,7 @@ fn gap(note: Note, limits: Limits) -> Gap {
       // The counter may have changed up to a tick before the fix.
       proof event_follows_tick(limits, fix.at)
       time = i128(fix.time.micros()) * picos_per_micro
-      error = i128(limits.fix_error_ms) * picos_per_ms
+      error = i128(fix.error_ms else limits.fix_error_ms) * picos_per_ms
       Gap { least: time - error - tick, most: time + error }
     }
     :encounter(encounter) => {

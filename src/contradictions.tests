@@ -47,6 +47,14 @@ test "any clock is held to its stated limit" (drift_ppm: ModestDrift, counter: C
   expect found.is_empty() == (shortest <= micros <= longest)
 }
 
+test "a fix's own error loosens that fix, and no other" {
+  first = "fix 1/1@0 2027-01-01T00:00:00Z"
+  late = "fix 1/1@0 2027-01-01T00:01:01Z"
+  expect contradicting([first, "{late} error_ms=60000"], drift_ppm: 0) == []
+  expect contradicting([first, "{late} error_ms=59999"], drift_ppm: 0) == [[2, 3]]
+  expect contradicting([first, "{late} error_ms=60000", late], drift_ppm: 0) == [[2, 4]]
+}
+
 test "fixes contradict each other through an encounter" {
   expect contradicting([
     "fix 1/1@0 2027-01-01T00:00:00Z",

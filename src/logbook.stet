@@ -13,6 +13,7 @@ pub table Problem | message: Str {
   bad_record      | "expected reading STAMP VALUE, fix STAMP TIME or encounter STAMP heard STAMP"
   bad_stamp       | "a stamp is LOGGER/BOOT@COUNTER, each a number from 0 to 4294967295"
   bad_time        | "expected a time such as 2027-01-01T06:00:00Z"
+  bad_error       | "a fix may only end with error_ms=N, from 0 to 4294967295"
   bad_value       | "a value can't hold control characters"
   heard_itself    | "a logger can't hear its own beacon"
   cut_off         | "the log may be cut off; if this line is whole, end it with a newline"
@@ -110,11 +111,13 @@ fn Logbook.add_line(edit self, line: Int, words: [Str]) {
 fn parse_limits(words: [Str]) -> Limits? {
   ["limits", drift, delay, fix_error] = words else return none
   Limits {
-    drift_ppm: try DriftPpm.of(try parse_u32(try drift.strip_prefix("drift_ppm="))),
-    delay_ms: try parse_u32(try delay.strip_prefix("delay_ms=")),
-    fix_error_ms: try parse_u32(try fix_error.strip_prefix("fix_error_ms=")),
+    drift_ppm: try DriftPpm.of(try parse_setting(drift, "drift_ppm=")),
+    delay_ms: try parse_setting(delay, "delay_ms="),
+    fix_error_ms: try parse_setting(fix_error, "fix_error_ms="),
   }
 }
+
+fn parse_setting(word: Str, label: Str) -> u32? { parse_u32(try word.strip_prefix(label)) }
 
 fn parse_record(words: [Str]) -> Record {
   match words {
@@ -122,8 +125,12 @@ fn parse_record(words: [Str]) -> Record {
       if value.chars.any(char => char.is_unsafe_to_print()) { fail Problem.bad_value }
       :reading(Reading { at: parse_stamp(at), value })
     }
-    ["fix", at, moment] =>
-      :note(:fix(Fix { at: parse_stamp(at), time: time.parse(moment) else fail Problem.bad_time }))
+    ["fix", at, moment] => :note(:fix(parse_fix(at, moment)))
+    ["fix", at, moment, error] => {
+      fix = parse_fix(at, moment)
+      error_ms = parse_setting(error, "error_ms=") else fail Problem.bad_error
+      :note(:fix(Fix { ..fix, error_ms }))
+    }
     ["encounter", heard, "heard", sent] => {
       encounter = Encounter { heard: parse_stamp(heard), sent: parse_stamp(sent) }
       if encounter.heard.run.logger == encounter.sent.run.logger { fail Problem.heard_itself }
@@ -131,6 +138,10 @@ fn parse_record(words: [Str]) -> Record {
     }
     else => fail Problem.bad_record
   }
+}
+
+fn parse_fix(at: Str, moment: Str) -> Fix {
+  Fix { at: parse_stamp(at), time: time.parse(moment) else fail Problem.bad_time }
 }
 
 fn parse_stamp(word: Str) -> Stamp { Stamp.parse(word) else fail Problem.bad_stamp }
@@ -150,7 +161,10 @@ pub fn format(limits: Limits, entries: [Record]) -> Text {
 
 pub fn format_note(note: Note) -> Text {
   match note {
-    :fix(fix) => "fix {fix.at} {time.format(fix.time)}"
+    :fix(fix) => {
+      ending = if fix.error_ms is some(error_ms) { " error_ms={error_ms}" } else { "" }
+      "fix {fix.at} {time.format(fix.time)}{ending}"
+    }
     :encounter(encounter) => "encounter {encounter.heard} heard {encounter.sent}"
   }
 }

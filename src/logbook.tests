@@ -10,9 +10,14 @@ test "a log is read with its line numbers, and written back" {
     == "{limits_line}{body}"
 }
 
-test "any limits, reading and fix read back the same" (limits: Limits, at: Stamp, micros: u32) {
+test "any limits, reading and fix read back the same" (
+  limits: Limits,
+  at: Stamp,
+  micros: u32,
+  error_ms: u32?,
+) {
   reading = Reading { at, value: "24.5" }
-  note = Note.fix(Fix { at, time: Moment.epoch() + 1us * Int(micros) })
+  note = Note.fix(Fix { at, time: Moment.epoch() + 1us * Int(micros), error_ms })
   expect parse(format(limits, [:reading(reading), :note(note)]))
     == Logbook { limits, readings: [reading], notes: [CitedNote { line: 3, note }] }
 }
@@ -31,6 +36,18 @@ test "a bad line is refused" {
   expect_refused("encounter 1/2@0 heard 1/1@9", :heard_itself)
   expect_refused("limits drift_ppm=51 delay_ms=200 fix_error_ms=10", :changed_limits)
   expect_refused("limits drift_ppm=1000000 delay_ms=200 fix_error_ms=10", :bad_limits)
+}
+
+test "a fix's error is a number that fits, and comes last" {
+  fix = "fix 1/1@0 2027-03-01T00:00:00.000Z"
+  ending =
+    each("error_ms=4294967296", "error_ms=-1", "error_ms=1.5", "error_ms=", "fix_error_ms=5", "5")
+  expect_refused("{fix} {ending}", :bad_error)
+  expect_refused("{fix} error_ms=5 error_ms=5", :bad_record)
+  expect_refused("encounter 1/1@0 heard 2/1@0 error_ms=5", :bad_record)
+
+  line = "{fix} error_ms={each(0, 10, 4_294_967_295)}"
+  expect format_note(parse("{limits_line}{line}\n").notes[0].note) == line
 }
 
 test "the limits come first, and may be repeated" {

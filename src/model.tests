@@ -18,14 +18,23 @@ pub fn stamp_in(slot: Int) -> Stamp {
 }
 
 pub type SmallTime = Int where 0 <= it <= 20
+pub type Tenths = Int where 0 <= it <= 50
 
 // A line of a log.
-pub type Sketch = fix(Slot, SmallTime) | encounter(Slot, Slot) | reading(Slot, u8) | other(Filler)
+pub type Sketch =
+  | fix(Slot, SmallTime, error: Tenths?)
+  | encounter(Slot, Slot)
+  | reading(Slot, u8)
+  | other(Filler)
+
 pub type Filler = blank | comment | limits
 
 pub fn Sketch.text(self) -> Text {
   match self {
-    :fix(at, seconds) => "fix {stamp_in(at)} 1970-01-01T00:00:{Int(seconds).zero_pad(2)}.000Z"
+    :fix(at, seconds, error) => {
+      ending = if error is some(tenths) { " error_ms={tenths * 100}" } else { "" }
+      "fix {stamp_in(at)} 1970-01-01T00:00:{Int(seconds).zero_pad(2)}.000Z{ending}"
+    }
     :encounter(heard, sent) => "encounter {stamp_in(heard)} heard {stamp_in(sent)}"
     :reading(at, value) => "reading {stamp_in(at)} {value}"
     :other(:blank) => ""
@@ -37,7 +46,7 @@ pub fn Sketch.text(self) -> Text {
 // The runs that a note involves.
 pub fn Sketch.runs(self) -> List<Run> {
   match self {
-    :fix(at, _) => [stamp_in(at).run]
+    :fix(at, _, _) => [stamp_in(at).run]
     :encounter(heard, sent) => [stamp_in(heard).run, stamp_in(sent).run]
     :reading(_, _) | :other(_) => []
   }
@@ -55,7 +64,7 @@ pub fn sketch_log(drawn: [Sketch]) -> List<Sketch> {
 pub data Quarrel { spoiled: [Slot; 3], meetings: [(Slot, Slot); 24], drawn: List<Sketch> }
 
 pub fn Quarrel.log(self) -> List<Sketch> {
-  fixes = @spoiled.flat_map(slot => [Sketch.fix(slot, 0), Sketch.fix(slot, 20)])
+  fixes = @spoiled.flat_map(slot => [Sketch.fix(slot, 0, none), Sketch.fix(slot, 20, none)])
   sketch_log(fixes + @meetings.map(((heard, sent)) => Sketch.encounter(heard, sent)) + @drawn)
 }
 
@@ -75,10 +84,13 @@ pub data Bound { from: Int, to: Int, most: Int }
 
 pub fn Sketch.bounds(self) -> List<Bound> {
   match self {
-    :fix(at, seconds) => [
-      Bound { from: model_epoch, to: at, most: seconds * one_second + 3 * tenth },
-      Bound { from: at, to: model_epoch, most: slow_tick + 3 * tenth - seconds * one_second },
-    ]
+    :fix(at, seconds, tenths) => {
+      error = (tenths else 3) * tenth
+      [
+        Bound { from: model_epoch, to: at, most: seconds * one_second + error },
+        Bound { from: at, to: model_epoch, most: slow_tick + error - seconds * one_second },
+      ]
+    }
     :encounter(heard, sent) => [
       Bound { from: sent, to: heard, most: slow_tick + 7 * tenth },
       Bound { from: heard, to: sent, most: slow_tick },

@@ -41,8 +41,8 @@ pub fn parse_u32(digits: Str) -> u32? { u32.of(try digits.to_u64()) }
 
 pub data Reading { at: Stamp, value: Text }
 
-// A satellite told a logger the time.
-pub data Fix { at: Stamp, time: Moment }
+// A satellite or a person told a logger the time. An error of its own replaces the log's.
+pub data Fix { at: Stamp, time: Moment, error_ms: u32? = none }
 
 // A logger heard a neighbor's beacon, which carried the neighbor's stamp.
 pub data Encounter { heard: Stamp, sent: Stamp }

@@ -50,7 +50,7 @@ fn checked_cycles(sketches: [Sketch], report: Str) -> List<Cycle> {
 // lines would give by themselves.
 fn checked_chain(trusted: [Sketch], chain: Str, slot: Int) -> (Int, Int)? {
   notes = chain.split('>').map(line => trusted[(line.to_int() else panic("it's a number")) - 1])
-  expect notes[0] is :fix(_, _)
+  expect notes[0] is :fix(_, _, _)
 
   var run = notes[0].runs()[0]
   for note in notes[1..] {

@@ -28,13 +28,15 @@ pub spec fn shows(history: History, limits: Limits, stamp: Stamp, time: Int) -> 
   since_tick >= 0 and since_tick * (1_000_000 - limits.drift_ppm) <= 1_000_000_000_000
 }
 
+spec fn error_micros(limits: Limits, fix: Fix) -> Int {
+  1000 * Int(if fix.error_ms is some(own) { own } else { limits.fix_error_ms })
+}
+
 pub spec fn is_true(history: History, limits: Limits, note: Note) -> Bool {
   match note {
     :fix(fix) => any time: Int {
       shows(history, limits, fix.at, time)
-        and -1000 * Int(limits.fix_error_ms)
-          <= time - fix.time.micros()
-          <= 1000 * Int(limits.fix_error_ms)
+        and -error_micros(limits, fix) <= time - fix.time.micros() <= error_micros(limits, fix)
     }
     :encounter(encounter) => any sent: Int {
       any heard: Int {
