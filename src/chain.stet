@@ -2,9 +2,9 @@
 // so a chain's links add up to a bound on its two ends. Bounds are in picoseconds, since a tick's
 // length is rounded before it's multiplied, and a microsecond a tick comes to 30 seconds a year.
 import ./logbook { CitedNote }
-import ./records { Counter, Limits, Note, Run, Stamp }
+import ./records { Counter, Defaults, DriftPpm, Fix, Limits, Note, Run, Stamp }
 import ./truth {
-  History, all_hold, holds, is_true, is_within_drift, joins, shows, tick_time, time_of,
+  History, all_hold, drift_limit, holds, is_true, is_within_drift, joins, shows, tick_time, time_of,
 }
 
 // The start of 1970, or the instant when a run's counter reached a value.
@@ -60,87 +60,74 @@ pub fn seconds_rounded_down(picos: i128) -> i128 { picos.floor_div(picos_per_sec
 pub fn seconds_rounded_up(picos: i128) -> i128 { -seconds_rounded_down(-picos) }
 
 // How long one count of a clock can really take, rounded outward.
-pub fn shortest_tick(limits: Limits) -> Int {
-  claim 0 < result and result * (1_000_000 + limits.drift_ppm) <= picos_per_second * 1_000_000
+pub fn shortest_tick(drift_ppm: DriftPpm) -> Int {
+  claim 0 < result and result * (1_000_000 + drift_ppm) <= picos_per_second * 1_000_000
 
-  picos_per_second * million / (million + limits.drift_ppm)
+  picos_per_second * million / (million + drift_ppm)
 }
 
-pub fn longest_tick(limits: Limits) -> Int {
-  claim 0 < result <= picos_per_second * 1_000_000 <= result * (1_000_000 - limits.drift_ppm)
+pub fn longest_tick(drift_ppm: DriftPpm) -> Int {
+  claim 0 < result <= picos_per_second * 1_000_000 <= result * (1_000_000 - drift_ppm)
 
-  (picos_per_second * million).ceil_div(million - limits.drift_ppm)
+  (picos_per_second * million).ceil_div(million - drift_ppm)
 }
 
 // An event comes at most one tick after its counter changes.
 pub proof fn event_follows_tick(limits: Limits, stamp: Stamp) {
   claim every history: History, time: Int {
     if shows(history, limits, stamp, time) {
-      0 <= in_picos(time - tick_time(history, stamp)) <= longest_tick(limits)
+      0
+        <= in_picos(time - tick_time(history, stamp))
+        <= longest_tick(drift_limit(limits, stamp.run))
     }
   }
 }
 
 // The most time that passes while a clock advances by `ticks`. Both are negative going backward.
-pub fn most_elapsed(ticks: Int, limits: Limits) -> i128 {
-  i128(ticks) * if ticks >= 0 { longest_tick(limits) } else { shortest_tick(limits) }
+pub fn most_elapsed(ticks: Int, drift_ppm: DriftPpm) -> i128 {
+  i128(ticks) * if ticks >= 0 { longest_tick(drift_ppm) } else { shortest_tick(drift_ppm) }
 }
 
 // Stating this for plain numbers keeps the search for the next proof short.
-proof fn ticks_take_time(limits: Limits, ticks: Int, micros: Int) {
-  require ticks >= 0 and is_within_drift(limits, ticks, micros)
-  claim ticks * shortest_tick(limits) <= in_picos(micros) <= ticks * longest_tick(limits)
+proof fn ticks_take_time(drift_ppm: DriftPpm, ticks: Int, micros: Int) {
+  require ticks >= 0 and is_within_drift(drift_ppm, ticks, micros)
+  claim ticks * shortest_tick(drift_ppm) <= in_picos(micros) <= ticks * longest_tick(drift_ppm)
 }
 
-fn clock_bound(run: Run, from: Counter, to: Counter, limits: Limits) -> i128 {
-  claim every history: History {
-    if holds(history, limits, :clock(run, from, to)) {
+fn clock_bound(run: Run, from: Counter, to: Counter, drift_ppm: DriftPpm) -> i128 {
+  claim every history: History, limits: Limits {
+    if drift_limit(limits, run) == drift_ppm and holds(history, limits, :clock(run, from, to)) {
       in_picos(tick_time(history, run.at(to)) - tick_time(history, run.at(from))) <= result
     }
   } by {
     passed = tick_time(history, run.at(to)) - tick_time(history, run.at(from))
     if from <= to {
-      ticks_take_time(limits, Int(to) - Int(from), passed)
+      ticks_take_time(drift_ppm, Int(to) - Int(from), passed)
     } else {
       // Going backward, the most that passes is minus the least that those ticks take.
-      ticks_take_time(limits, Int(from) - Int(to), -passed)
+      ticks_take_time(drift_ppm, Int(from) - Int(to), -passed)
     }
   }
 
   // However long the run, rounding allows it less than 10 ms more than the drift limit does.
-  spec rate = 1_000_000 + if from <= to { -limits.drift_ppm } else { limits.drift_ppm }
+  spec rate = 1_000_000 + if from <= to { -drift_ppm } else { drift_ppm }
   claim (result - in_picos(10_000)) * rate < in_picos((Int(to) - Int(from)) * 1_000_000_000_000)
 
-  most_elapsed(Int(to) - Int(from), limits)
+  most_elapsed(Int(to) - Int(from), drift_ppm)
 }
 
-data Gap { least: i128, most: i128 }
+fn time_in_picos(fix: Fix) -> i128 { i128(fix.time.micros()) * picos_per_micro }
 
-// How long after a note's source its target comes.
-fn gap(note: Note, limits: Limits) -> Gap {
-  claim every history: History {
-    if is_true(history, limits, note) {
-      result.least <= picos_between(history, source(note), target(note)) <= result.most
-    }
-  }
+fn error_in_picos(fix: Fix, defaults: Defaults) -> i128 {
+  i128(fix.error_ms else defaults.fix_error_ms) * picos_per_ms
+}
 
-  tick = i128(longest_tick(limits))
-  match note {
-    :fix(fix) => {
-      // The counter may have changed up to a tick before the fix.
-      proof event_follows_tick(limits, fix.at)
-      time = i128(fix.time.micros()) * picos_per_micro
-      error = i128(fix.error_ms else limits.fix_error_ms) * picos_per_ms
-      Gap { least: time - error - tick, most: time + error }
-    }
-    :encounter(encounter) => {
-      // A beacon that's sent late in its tick gives the most.
-      proof event_follows_tick(limits, encounter.sent)
-
-      // One that's heard late in its tick gives the least.
-      proof event_follows_tick(limits, encounter.heard)
-      Gap { least: -tick, most: tick + i128(limits.delay_ms) * picos_per_ms }
-    }
+// A link's bound depends on only one run's clock, since a note's worst case has a whole tick at one
+// end and none at the other.
+pub fn Link.timing_run(self) -> Run {
+  match @ends() {
+    (:tick(stamp), _) | (:epoch, :tick(stamp)) => stamp.run
+    (:epoch, :epoch) => panic("a link has an end in some run")
   }
 }
 
@@ -150,10 +137,24 @@ pub fn Link.bound(self, limits: Limits) -> i128 {
     if holds(history, limits, self) { picos_between(history, @start(), @end()) <= result }
   }
 
+  @bound_with(limits.drift_of(@timing_run()), limits.defaults)
+}
+
+// What that bound would be if the link's timing run had this drift limit.
+pub fn Link.bound_with(self, drift_ppm: DriftPpm, defaults: Defaults) -> i128 {
   match self {
-    :clock(run, from, to) => clock_bound(run, from, to, limits)
-    :forward(cited) => gap(cited.note, limits).most
-    :backward(cited) => -gap(cited.note, limits).least
+    :clock(run, from, to) => clock_bound(run, from, to, drift_ppm)
+    :forward(cited) => match cited.note {
+      :fix(fix) => time_in_picos(fix) + error_in_picos(fix, defaults)
+      // The beacon may have been sent late in its sender's tick.
+      :encounter(_) => i128(defaults.delay_ms) * picos_per_ms + longest_tick(drift_ppm)
+    }
+    :backward(cited) => match cited.note {
+      // The counter may have changed up to a tick before the fix.
+      :fix(fix) => error_in_picos(fix, defaults) + longest_tick(drift_ppm) - time_in_picos(fix)
+      // The beacon may have been heard late in its listener's tick.
+      :encounter(_) => longest_tick(drift_ppm)
+    }
     :reboot(_) => 0
   }
 }

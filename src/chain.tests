@@ -1,6 +1,6 @@
-import ./records { Encounter, Fix }
+import ./records { CitedDrift, Encounter }
 
-const limits = Limits { drift_ppm: 100, delay_ms: 200, fix_error_ms: 10 }
+const limits = Limits { defaults: Defaults { drift_ppm: 100, delay_ms: 200, fix_error_ms: 10 } }
 const ridge = Run { logger: 1, boot: 1 }
 const creek = Run { logger: 2, boot: 1 }
 
@@ -14,7 +14,7 @@ const encounter = CitedNote {
   note: :encounter(Encounter { heard: creek.at(7), sent: ridge.at(1000) }),
 }
 
-expect shortest_tick(limits) == 999_900_009_999 and longest_tick(limits) == 1_000_100_010_002
+expect shortest_tick(100) == 999_900_009_999 and longest_tick(100) == 1_000_100_010_002
 
 test "a chain adds up the drift, the delay, the fix's error and the ticks" {
   out: List<Link> = [:forward(fix), :clock(ridge, 0, 1000), :forward(encounter)]
@@ -31,4 +31,16 @@ test "links that don't join bound nothing" {
   across_boots: List<Link> = [:forward(fix), :clock(rebooted, 0, 9)]
   expect total_bound(across_boots, :epoch, :tick(rebooted.at(9)), limits) is none
   expect total_bound([], :epoch, :tick(ridge.at(0)), limits) is none
+}
+
+test "each end of an encounter has its own run's tick" {
+  var own = copy limits
+  own.clocks[:logger(creek.logger)] = CitedDrift { line: 4, drift_ppm: 750_000 }
+  expect Link.backward(encounter).bound(own) == 4_000_000_000_000
+  expect Link.forward(encounter).bound(own) == Link.forward(encounter).bound(limits)
+
+  own.clocks[:run(creek)] = CitedDrift { line: 5, drift_ppm: 0 }
+  own.clocks[:run(ridge)] = CitedDrift { line: 6, drift_ppm: 500_000 }
+  expect Link.backward(encounter).bound(own) == 1_000_000_000_000
+  expect Link.forward(encounter).bound(own) == 2_200_000_000_000
 }

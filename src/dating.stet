@@ -6,7 +6,7 @@ import ./disagreements { Disagreement, is_disputed, lists_all }
 import ./evidence { Contradiction, DateRange, is_suspect }
 import ./graph { Graph }
 import ./logbook { Logbook }
-import ./records { Run, Stamp }
+import ./records { Limits, Run, Stamp }
 import ./search { Direction, Search }
 import ./truth {
   History, all_from, boots_are_in_order, keeps_limits, links_hold, names, passes_through, shows,
@@ -122,6 +122,8 @@ fn tightest_chains(graph: Graph, direction: Direction) -> Search {
   while search.improve(graph) {}
   search
 }
+
+pub fn Dating.limits(self) -> read Limits { @graph.limits }
 
 // Whether the stamp is in the log, or is counter 0 of one of its runs.
 pub fn Dating.knows(self, at: Stamp) -> Bool {

@@ -3,8 +3,8 @@ import ./chain { Link, leading_to, longest_tick, most_elapsed, shortest_tick }
 import ./corners { Corner, find_below }
 import ./evidence { Contradiction }
 import ./logbook { CitedNote, Logbook }
-import ./records { Limits, LoggerId, Run, Stamp }
-import ./truth { all_from, is_from, lies_in }
+import ./records { Defaults, DriftPpm, Limits, LoggerId, Run, Stamp }
+import ./truth { all_from, drift_limit, is_from, lies_in }
 
 // The contradiction is made of two encounters between the runs, and their clocks.
 pub data Disagreement { lower: Run, higher: Run, contradiction: Contradiction }
@@ -19,18 +19,37 @@ spec fn leads(log: Logbook, link: Link, from: Run, to: Run) -> Bool {
     and lies_in(link.end(), to)
 }
 
+// The limits on a round trip, from a run at home to one that's away, and back.
+data TripLimits { home_ppm: DriftPpm, away_ppm: DriftPpm, defaults: Defaults }
+
+fn TripLimits.of(limits: Limits, home: Run, away: Run) -> TripLimits {
+  // Other claims and their code both call this, so a slip here would fool them.
+  claim result.home_ppm == drift_limit(limits, home)
+    and result.away_ppm == drift_limit(limits, away)
+
+  TripLimits {
+    home_ppm: limits.drift_of(home),
+    away_ppm: limits.drift_of(away),
+    defaults: limits.defaults,
+  }
+}
+
 // Going there, along one clock, back, and along the other, an instant comes before itself.
-spec fn clash(there: Link, back: Link, limits: Limits) -> Bool {
+spec fn clash(there: Link, back: Link, limits: TripLimits) -> Bool {
   (:tick(left), :tick(arrived)) = there.ends() else return false
   (:tick(turned), :tick(returned)) = back.ends() else return false
-  away = most_elapsed(Int(turned.counter) - Int(arrived.counter), limits)
-  home = most_elapsed(Int(left.counter) - Int(returned.counter), limits)
-  there.bound(limits) + away + back.bound(limits) + home < 0
+  away = most_elapsed(Int(turned.counter) - Int(arrived.counter), limits.away_ppm)
+  home = most_elapsed(Int(left.counter) - Int(returned.counter), limits.home_ppm)
+  going = there.bound_with(limits.home_ppm, limits.defaults)
+  coming = back.bound_with(limits.away_ppm, limits.defaults)
+  going + away + coming + home < 0
 }
 
 pub spec fn disagree(log: Logbook, a: Run, b: Run) -> Bool {
   a.logger != b.logger and any there: Link, back: Link {
-    leads(log, there, a, b) and leads(log, back, b, a) and clash(there, back, log.limits)
+    leads(log, there, a, b)
+      and leads(log, back, b, a)
+      and clash(there, back, TripLimits.of(log.limits, a, b))
   }
 }
 
@@ -128,7 +147,7 @@ fn find_between(lower: Run, higher: Run, notes: [CitedNote], log: Logbook) -> Di
     if lower != higher and leads(log, link, higher, lower) { homeward.has(link) }
   }
 
-  (there, back) = try find_clash(outward, homeward, log.limits)
+  (there, back) = try find_clash(outward, homeward, TripLimits.of(log.limits, lower, higher))
   links = leading_to(there, stamps_of(back).0) + leading_to(back, stamps_of(there).0)
   prove links.has(there) and links.has(back)
   prove all_from(log, links)
@@ -204,7 +223,7 @@ fn stamps_of(link: Link) -> (Stamp, Stamp) {
 // clash if their round trip is negative for every choice of the two clocks' ticks. With the ticks
 // chosen, each link has its own share of that total, and a corner holds its share for each choice.
 // Both being longest needs no trying: if that total were the greatest, it would be positive.
-fn find_clash(outward: [Link], homeward: [Link], limits: Limits) -> (Link, Link)? {
+fn find_clash(outward: [Link], homeward: [Link], limits: TripLimits) -> (Link, Link)? {
   claim if result is some((there, back)) { outward.has(there) and homeward.has(back) }
   claim if result is none {
     every there in outward, back in homeward { not clash(there, back, limits) }
@@ -222,52 +241,67 @@ fn find_clash(outward: [Link], homeward: [Link], limits: Limits) -> (Link, Link)
   (outward[there], homeward[back])
 }
 
-fn low_corner(there: Link, limits: Limits) -> Corner {
-  (short, long) = (shortest_tick(limits), longest_tick(limits))
+fn ticks(drift_ppm: DriftPpm) -> (Int, Int) { (shortest_tick(drift_ppm), longest_tick(drift_ppm)) }
+
+fn low_corner(there: Link, limits: TripLimits) -> Corner {
+  (home_short, home_long) = ticks(limits.home_ppm)
+  (away_short, away_long) = ticks(limits.away_ppm)
+  bound = there.bound_with(limits.home_ppm, limits.defaults)
   Corner {
-    x: share(there, long, short, limits),
-    y: share(there, short, long, limits),
-    z: share(there, short, short, limits),
+    x: bound + head_start(there, home_long, away_short),
+    y: bound + head_start(there, home_short, away_long),
+    z: bound + head_start(there, home_short, away_short),
   }
 }
 
-fn high_corner(back: Link, limits: Limits) -> Corner {
-  (short, long) = (shortest_tick(limits), longest_tick(limits))
+fn high_corner(back: Link, limits: TripLimits) -> Corner {
+  (home_short, home_long) = ticks(limits.home_ppm)
+  (away_short, away_long) = ticks(limits.away_ppm)
+  bound = back.bound_with(limits.away_ppm, limits.defaults)
   Corner {
-    x: -share(back, short, long, limits),
-    y: -share(back, long, short, limits),
-    z: -share(back, short, short, limits),
+    x: -bound - head_start(back, away_short, home_long),
+    y: -bound - head_start(back, away_long, home_short),
+    z: -bound - head_start(back, away_short, home_short),
   }
 }
 
-proof fn clash_is_below(there: Link, back: Link, limits: Limits) {
+proof fn clash_is_below(there: Link, back: Link, limits: TripLimits) {
   claim if clash(there, back, limits) {
     low_corner(there, limits).is_below(high_corner(back, limits))
   }
 
   if clash(there, back, limits) {
-    (short, long) = (shortest_tick(limits), longest_tick(limits))
-    shares_add_up(there, back, long, short, limits)
-    shares_add_up(there, back, short, long, limits)
-    shares_add_up(there, back, short, short, limits)
+    (home_short, home_long) = ticks(limits.home_ppm)
+    (away_short, away_long) = ticks(limits.away_ppm)
+    shares_add_up(there, back, home_long, away_short, limits)
+    shares_add_up(there, back, home_short, away_long, limits)
+    shares_add_up(there, back, home_short, away_short, limits)
   }
 }
 
-proof fn shares_add_up(there: Link, back: Link, home_tick: Int, away_tick: Int, limits: Limits) {
+proof fn shares_add_up(
+  there: Link,
+  back: Link,
+  home_tick: Int,
+  away_tick: Int,
+  limits: TripLimits,
+) {
   require clash(there, back, limits)
-  require shortest_tick(limits) <= home_tick <= longest_tick(limits)
-  require shortest_tick(limits) <= away_tick <= longest_tick(limits)
-  claim share(there, home_tick, away_tick, limits) + share(back, away_tick, home_tick, limits) < 0
+  require shortest_tick(limits.home_ppm) <= home_tick <= longest_tick(limits.home_ppm)
+  require shortest_tick(limits.away_ppm) <= away_tick <= longest_tick(limits.away_ppm)
+  claim there.bound_with(limits.home_ppm, limits.defaults) + head_start(there, home_tick, away_tick)
+    < -back.bound_with(limits.away_ppm, limits.defaults) - head_start(back, away_tick, home_tick)
 
   ((left, arrived), (turned, returned)) = (stamps_of(there), stamps_of(back))
   (away, home) =
     (Int(turned.counter) - Int(arrived.counter), Int(left.counter) - Int(returned.counter))
-  prove away * away_tick <= most_elapsed(away, limits)
-  prove home * home_tick <= most_elapsed(home, limits)
+  prove away * away_tick <= most_elapsed(away, limits.away_ppm)
+  prove home * home_tick <= most_elapsed(home, limits.home_ppm)
 }
 
-// The bound from one run's boot to the other's by way of this link, if their ticks are this long.
-fn share(link: Link, start_tick: Int, end_tick: Int, limits: Limits) -> i128 {
+// How much longer the run at the link's start had been going than the run at its end, if their
+// ticks are this long. With the link's bound, that's the bound from one's boot to the other's.
+fn head_start(link: Link, start_tick: Int, end_tick: Int) -> i128 {
   (start, end) = stamps_of(link)
-  i128(start.counter) * start_tick + link.bound(limits) - i128(end.counter) * end_tick
+  i128(start.counter) * start_tick - i128(end.counter) * end_tick
 }

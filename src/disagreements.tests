@@ -1,6 +1,6 @@
 import ./chain { cited_lines }
 import ./logbook
-import ./records { DriftPpm, Encounter }
+import ./records { CitedDrift, Encounter }
 
 // The lines that show each disagreement. The first encounter is on line 2.
 fn disagreeing_lines(limits: Str, encounters: [Str]) -> List<List<Int>> {
@@ -54,9 +54,16 @@ fn is_contradiction(first: CitedNote, second: CitedNote, limits: Limits) -> Bool
 test "under any limits, the sweep finds what trying every two encounters does" (
   meetings: List<Meeting>,
   any_drift: DriftPpm,
+  creek_drift: DriftPpm,
 ) {
   drift_ppm = each(0, 5_000, 200_000, any_drift)
-  var log = Logbook { limits: Limits { drift_ppm, delay_ms: each(0, 2500), fix_error_ms: 0 } }
+  defaults = Defaults { drift_ppm, delay_ms: each(0, 2500), fix_error_ms: 0 }
+  var log = Logbook { limits: Limits { defaults } }
+  log.limits.clocks[:run(creek)] = CitedDrift {
+    line: 2,
+    drift_ppm: each(drift_ppm, 0, 100_000, creek_drift),
+  }
+
   for line, meeting in meetings {
     cited = meeting.note(line)
     disagrees = log.notes.any(

@@ -8,14 +8,14 @@ import ./truth { History, all_hold, joins, passes_through, shows }
 
 pub type DateRange {
   pub readonly at: Stamp,
-  pub readonly limits: Limits,
+  pub readonly limits: ProofOnly<Limits>,
   pub readonly earliest: i128,  // seconds since 1970
   pub readonly latest: i128,
   pub readonly earliest_chain: List<Link>,  // from the stamp to the epoch
   pub readonly latest_chain: List<Link>,    // from the epoch to the stamp
 }
-  // If the chains' notes are true and their clocks keep the limit, whatever happened at the stamp
-  // happened inside the range.
+  // If the chains' notes are true and their clocks keep their limits, whatever happened at the
+  // stamp happened inside the range.
   claim every history: History, time: Int {
     if shows(history, @limits, @at, time)
         and all_hold(history, @limits, @earliest_chain)
@@ -51,15 +51,15 @@ pub fn DateRange.of(
   latest_tick = try total_bound(latest_chain, :epoch, :tick(at), limits)
   proof event_follows_tick(limits, at)
   earliest = seconds_rounded_down(earliest_tick)
-  latest = seconds_rounded_up(latest_tick + longest_tick(limits))
-  DateRange { at, limits, earliest, latest, earliest_chain, latest_chain }
+  latest = seconds_rounded_up(latest_tick + longest_tick(limits.drift_of(at.run)))
+  DateRange { at, limits: proof_only(limits), earliest, latest, earliest_chain, latest_chain }
 }
 
 fn crosses_reboot(links: [Link]) -> Bool { links.any(link => link is :reboot(_)) }
 
 // A chain that leads back to its start, and has that instant come before itself.
 pub type Contradiction {
-  pub readonly limits: Limits,
+  pub readonly limits: ProofOnly<Limits>,
   pub readonly links: List<Link>,
   pub readonly excess_picos: i128,  // by how much, after allowing for every limit
 }
@@ -74,7 +74,7 @@ pub fn Contradiction.of(take links: List<Link>, limits: Limits) -> Contradiction
   start = (try links.first()).start()
   total = try total_bound(links, start, start, limits)
   if total >= 0 { return none }
-  Contradiction { limits, links, excess_picos: -total }
+  Contradiction { limits: proof_only(limits), links, excess_picos: -total }
 }
 
 pub spec fn is_suspect(found: [Contradiction], run: Run) -> Bool {

@@ -1,8 +1,8 @@
 import ./chain { BootOrder }
 import ./logbook { CitedNote }
-import ./records { Fix }
+import ./records { Defaults, Fix }
 
-const exact = Limits { drift_ppm: 0, delay_ms: 0, fix_error_ms: 0 }
+const exact = Limits { defaults: Defaults { drift_ppm: 0, delay_ms: 0, fix_error_ms: 0 } }
 const ridge = Run { logger: 1, boot: 1 }
 
 fn fix_at(counter: u32, seconds: i32) -> CitedNote {
@@ -15,7 +15,7 @@ fn fix_at(counter: u32, seconds: i32) -> CitedNote {
 test "a range is rounded outward, on either side of 1970" {
   seconds: i32 = each(-5000, 5000)
   fix = fix_at(9, seconds)
-  limits = Limits { ..exact, fix_error_ms: 1 }
+  limits = Limits { defaults: Defaults { ..exact.defaults, fix_error_ms: 1 } }
   range = DateRange.of(ridge.at(9), [:backward(fix)], [:forward(fix)], limits)
   expect range?.earliest == i128(seconds - 2) and range?.latest == i128(seconds + 2)
 }

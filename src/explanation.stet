@@ -6,9 +6,10 @@ import ./report { describe_contradiction, describe_link, describe_verdict, forma
 
 pub fn explain(dating: Dating, at: Stamp) -> Text {
   verdict = dating.verdict(at)
+  limits = dating.limits()
   details = match verdict {
-    :dated(range) => explain_earliest(range.earliest_chain, range.limits)
-      + explain_latest(range.latest_chain, range.limits)
+    :dated(range) => explain_earliest(range.earliest_chain, limits)
+      + explain_latest(range.latest_chain, limits)
       + "\nThe range ends one tick later, since the counter showed {at.counter} for that long.\n"
     :unanchored => ""
     :contradicted(number) => "\n{describe_contradiction(number, dating.contradictions[number - 1])}"

@@ -6,7 +6,7 @@ import random { Rng }
 import ./crystal { Crystal, TickRange }
 import ./logger { Logger, wake_interval }
 import ./radio { Address, Packet, Reply }
-import ./records { DriftPpm, Limits, LoggerId, Record, Stamp }
+import ./records { Defaults, DriftPpm, LoggerId, Record, Stamp }
 import ./station { Station }
 
 type Percent = Int where 0 <= it <= 100
@@ -41,7 +41,7 @@ const echo_percent = 2         // of packets, which arrive twice
 const rate_change_percent = 1  // of wakes
 
 pub data Season {
-  limits: Limits,
+  limits: Defaults,
   collected: List<Record>,         // what reached the station
   waiting: List<Record>,           // what the loggers' outboxes held at the end
   true_times: Map<Stamp, Moment>,  // of every reading that was taken
@@ -55,7 +55,7 @@ pub fn simulate(plan: Plan) -> Season {
     forest.handle(next.event)
   }
 
-  limits = Limits {
+  limits = Defaults {
     drift_ppm: plan.drift_ppm,
     delay_ms: u32(max_delay.ms()),
     fix_error_ms: u32(max_fix_error.ms()),

@@ -2,7 +2,7 @@
 // edges that a clock makes aren't stored, since a run's stamps lie side by side.
 import ./chain { BootOrder, Link, Point }
 import ./logbook { Logbook }
-import ./records { Limits, Run, Stamp }
+import ./records { DriftPpm, Limits, Run, Stamp }
 import ./truth { is_from, is_written, names, touches }
 
 // A position in the graph's stamps. The epoch comes after them all.
@@ -16,7 +16,8 @@ pub data Edge { from: Node, to: Node, bound: i128, link: Link }
 pub type Graph {
   pub readonly log: ProofOnly<Logbook>,
   pub readonly limits: Limits,
-  pub readonly stamps: List<Stamp>,  // sorted, with no repeats
+  pub readonly stamps: List<Stamp>,     // sorted, with no repeats
+  pub readonly drifts: List<DriftPpm>,  // the limit of each stamp's run
   pub readonly tracks: List<Track>,
   pub readonly note_edges: List<Edge> = [],
 }
@@ -35,7 +36,15 @@ pub fn Graph.of(log: Logbook) -> Graph {
   claim result.log == log
 
   stamps = sorted_stamps(log)
-  var graph = Graph { log: proof_only(log), limits: log.limits, tracks: tracks_of(stamps), stamps }
+  drifts = stamps.map(stamp => log.limits.drift_of(stamp.run))
+  var graph = Graph {
+    log: proof_only(log),
+    limits: log.limits,
+    tracks: tracks_of(stamps),
+    stamps,
+    drifts,
+  }
+
   for cited in log.notes {
     for link in [Link.forward(cited), Link.backward(cited)] {
       graph.note_edges.push(graph.edge(link))

@@ -1,6 +1,8 @@
 // The station's log as text: a line of limits, and then a record on each line.
 import time
-import ./records { DriftPpm, Encounter, Fix, Limits, Note, Reading, Record, Stamp, parse_u32 }
+import ./records {
+  Defaults, DriftPpm, Encounter, Fix, Limits, Note, Reading, Record, Stamp, parse_u32,
+}
 
 // Reports cite a note by its line in the log.
 pub data CitedNote { line: Int, note: Note }
@@ -25,7 +27,7 @@ pub BadLine is Shown {
   fn text(self) -> Text { "line {@line}: {@problem.message}" }
 }
 
-spec fn limits_on(line: Str) -> Limits? { parse_limits(line.words().list()) }
+spec fn limits_on(line: Str) -> Defaults? { parse_limits(line.words().list()) }
 
 spec fn record_on(line: Str) -> Record? {
   parse_record(line.words().list()) catch _ { none }
@@ -33,7 +35,7 @@ spec fn record_on(line: Str) -> Record? {
 
 // Whatever the line says is in the log.
 spec fn Logbook.has_line(self, number: Int, line: Str) -> Bool {
-  (limits_on(line) is none or limits_on(line) == @limits) and match record_on(line) {
+  (limits_on(line) is none or limits_on(line) == @limits.defaults) and match record_on(line) {
     some(:reading(reading)) => @readings.has(reading)
     some(:note(note)) => any cited in @notes { cited.line == number and cited.note == note }
     none => true
@@ -45,7 +47,7 @@ pub fn parse(text: Str) -> Logbook {
 
   // The text states the log's limits, and a note's number is that of a line that says it.
   claim if succeeds {
-    any row in rows { limits_on(row) == result.limits }
+    any row in rows { limits_on(row) == result.limits.defaults }
   }
 
   claim if succeeds {
@@ -84,7 +86,8 @@ pub fn parse(text: Str) -> Logbook {
       if edit logbook is some(started) {
         started.add_line(index + 1, words)
       } else {
-        logbook = Logbook { limits: parse_limits(words) else fail Problem.bad_limits }
+        defaults = parse_limits(words) else fail Problem.bad_limits
+        logbook = Logbook { limits: Limits { defaults } }
       }
     } catch problem {
       fail BadLine { line: index + 1, problem }
@@ -97,8 +100,8 @@ pub fn parse(text: Str) -> Logbook {
 fn Logbook.add_line(edit self, line: Int, words: [Str]) {
   // Logs that were joined end to end repeat their limits.
   if words is ["limits", ..] {
-    limits = parse_limits(words) else fail Problem.bad_limits
-    if limits != @limits { fail Problem.changed_limits }
+    defaults = parse_limits(words) else fail Problem.bad_limits
+    if defaults != @limits.defaults { fail Problem.changed_limits }
     return
   }
 
@@ -108,9 +111,9 @@ fn Logbook.add_line(edit self, line: Int, words: [Str]) {
   }
 }
 
-fn parse_limits(words: [Str]) -> Limits? {
+fn parse_limits(words: [Str]) -> Defaults? {
   ["limits", drift, delay, fix_error] = words else return none
-  Limits {
+  Defaults {
     drift_ppm: try DriftPpm.of(try parse_setting(drift, "drift_ppm=")),
     delay_ms: try parse_setting(delay, "delay_ms="),
     fix_error_ms: try parse_setting(fix_error, "fix_error_ms="),
@@ -146,7 +149,7 @@ fn parse_fix(at: Str, moment: Str) -> Fix {
 
 fn parse_stamp(word: Str) -> Stamp { Stamp.parse(word) else fail Problem.bad_stamp }
 
-pub fn format(limits: Limits, entries: [Record]) -> Text {
+pub fn format(limits: Defaults, entries: [Record]) -> Text {
   var text = "limits drift_ppm={limits.drift_ppm} delay_ms={limits.delay_ms}"
   text.add(" fix_error_ms={limits.fix_error_ms}\n")
   for record in entries {

@@ -3,23 +3,26 @@ const limits_line = "limits drift_ppm=50 delay_ms=200 fix_error_ms=10\n"
 test "a log is read with its line numbers, and written back" {
   body = "fix 1/1@60 2027-01-01T06:00:00.250Z\nencounter 2/7@5 heard 1/1@90\n"
   logbook = parse("# Ridge plot\n{limits_line}\nreading 2/7@4294967295 -1.5\r\n{body}")
-  expect logbook.limits == Limits { drift_ppm: 50, delay_ms: 200, fix_error_ms: 10 }
+  expect logbook.limits.defaults == Defaults { drift_ppm: 50, delay_ms: 200, fix_error_ms: 10 }
   expect logbook.readings.map(reading => "{reading.at} {reading.value}") == ["2/7@4294967295 -1.5"]
   expect logbook.notes.map(cited => cited.line) == [5, 6]
-  expect format(logbook.limits, logbook.notes.map(cited => Record.note(cited.note)))
+  expect format(logbook.limits.defaults, logbook.notes.map(cited => Record.note(cited.note)))
     == "{limits_line}{body}"
 }
 
 test "any limits, reading and fix read back the same" (
-  limits: Limits,
+  defaults: Defaults,
   at: Stamp,
   micros: u32,
   error_ms: u32?,
 ) {
   reading = Reading { at, value: "24.5" }
   note = Note.fix(Fix { at, time: Moment.epoch() + 1us * Int(micros), error_ms })
-  expect parse(format(limits, [:reading(reading), :note(note)]))
-    == Logbook { limits, readings: [reading], notes: [CitedNote { line: 3, note }] }
+  expect parse(format(defaults, [:reading(reading), :note(note)])) == Logbook {
+    limits: Limits { defaults },
+    readings: [reading],
+    notes: [CitedNote { line: 3, note }],
+  }
 }
 
 fn expect_refused(line: Str, problem: Problem) {

@@ -53,8 +53,27 @@ pub type Record = reading(Reading) | note(Note)
 // A clock that may be slow by a million parts per million may have stopped, and bounds nothing.
 pub type DriftPpm = Int where 0 <= it < 1_000_000
 
-pub data Limits {
+// What the log's line of limits says, for each clock and fix that has no limit of its own.
+pub data Defaults {
   drift_ppm: DriftPpm,  // how far a clock's rate may be from the true one, at any moment
   delay_ms: u32,        // how long a beacon may take to be heard
   fix_error_ms: u32,    // how far a fix may be from the true time
+}
+
+// What a clock line names.
+pub type ClockOwner = logger(LoggerId) | run(Run)
+
+// A clock's own limit, and the first line of the log that states it.
+pub data CitedDrift { line: Int, drift_ppm: DriftPpm }
+
+pub data Limits { defaults: Defaults, clocks: Map<ClockOwner, CitedDrift> = Map() }
+
+// The clock line that governs a run.
+pub fn Limits.clock_of(self, run: Run) -> CitedDrift? {
+  if @clocks.is_empty() { return none }
+  @clocks.get(:run(run)) else @clocks.get(:logger(run.logger))
+}
+
+pub fn Limits.drift_of(self, run: Run) -> DriftPpm {
+  @clock_of(run)?.drift_ppm else @defaults.drift_ppm
 }

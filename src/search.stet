@@ -97,7 +97,7 @@ fn Search.pass_on_gains(edit self, graph: Graph) {
 
 fn Search.clock_bound(self, graph: Graph, from: Node, to: Node) -> i128 {
   ticks = Int(graph.stamps[to].counter) - Int(graph.stamps[from].counter)
-  most_elapsed(if @direction is :from_epoch { ticks } else { -ticks }, graph.limits)
+  most_elapsed(if @direction is :from_epoch { ticks } else { -ticks }, graph.drifts[from])
 }
 
 fn Search.follow_clock(edit self, graph: Graph, from: Node, to: Node) {

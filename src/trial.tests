@@ -1,5 +1,5 @@
 import ./forest { Plan, simulate }
-import ./records { DriftPpm, Fix, Limits, Reading, Run }
+import ./records { Defaults, DriftPpm, Fix, Reading, Run }
 
 const small = Plan { loggers: 5, days: 6, fix_hours: 24, run_hours: 20 }
 
@@ -56,7 +56,7 @@ const first_stamp = Run { logger: 1, boot: 1 }.at(0)
 // Its one reading is dated to within a second of the epoch.
 fn season_with_reading_at(true_time: Moment) -> Season {
   Season {
-    limits: Limits { drift_ppm: 0, delay_ms: 0, fix_error_ms: 0 },
+    limits: Defaults { drift_ppm: 0, delay_ms: 0, fix_error_ms: 0 },
     collected: [
       :reading(Reading { at: first_stamp, value: "20" }),
       :note(:fix(Fix { at: first_stamp, time: Moment.epoch() })),

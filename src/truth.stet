@@ -2,7 +2,7 @@
 // it shares no arithmetic with the code. Times are microseconds since 1970.
 import ./chain { Link, Point }
 import ./logbook { CitedNote, Logbook }
-import ./records { Encounter, Fix, Limits, Note, Run, Stamp }
+import ./records { Defaults, DriftPpm, Encounter, Fix, Limits, Note, Run, Stamp }
 
 // One way that things could really have gone: when each counter reached each value.
 pub type History = Map<Stamp, Int>
@@ -16,20 +16,27 @@ pub spec fn time_of(history: History, point: Point) -> Int {
   }
 }
 
+// A run's limit is its own line's, or else its logger's, or else the log's.
+pub spec fn drift_limit(limits: Limits, run: Run) -> DriftPpm {
+  if limits.clocks.get(:run(run)) is some(own) { return own.drift_ppm }
+  if limits.clocks.get(:logger(run.logger)) is some(loggers) { return loggers.drift_ppm }
+  limits.defaults.drift_ppm
+}
+
 // The clock's rate, which is seconds counted over seconds passed, is within the drift limit of 1.
-pub spec fn is_within_drift(limits: Limits, counted: Int, micros: Int) -> Bool {
-  micros * (1_000_000 - limits.drift_ppm) <= counted * 1_000_000_000_000
-    and counted * 1_000_000_000_000 <= micros * (1_000_000 + limits.drift_ppm)
+pub spec fn is_within_drift(drift_ppm: DriftPpm, counted: Int, micros: Int) -> Bool {
+  micros * (1_000_000 - drift_ppm) <= counted * 1_000_000_000_000
+    and counted * 1_000_000_000_000 <= micros * (1_000_000 + drift_ppm)
 }
 
 // At `time` the counter had reached this value, and the slowest allowed clock hadn't passed it.
 pub spec fn shows(history: History, limits: Limits, stamp: Stamp, time: Int) -> Bool {
   since_tick = time - tick_time(history, stamp)
-  since_tick >= 0 and since_tick * (1_000_000 - limits.drift_ppm) <= 1_000_000_000_000
+  since_tick >= 0 and since_tick * (1_000_000 - drift_limit(limits, stamp.run)) <= 1_000_000_000_000
 }
 
 spec fn error_micros(limits: Limits, fix: Fix) -> Int {
-  1000 * Int(if fix.error_ms is some(own) { own } else { limits.fix_error_ms })
+  1000 * Int(if fix.error_ms is some(own) { own } else { limits.defaults.fix_error_ms })
 }
 
 pub spec fn is_true(history: History, limits: Limits, note: Note) -> Bool {
@@ -42,7 +49,7 @@ pub spec fn is_true(history: History, limits: Limits, note: Note) -> Bool {
       any heard: Int {
         shows(history, limits, encounter.sent, sent)
           and shows(history, limits, encounter.heard, heard)
-          and 0 <= heard - sent <= 1000 * Int(limits.delay_ms)
+          and 0 <= heard - sent <= 1000 * Int(limits.defaults.delay_ms)
       }
     }
   }
@@ -53,9 +60,9 @@ pub spec fn holds(history: History, limits: Limits, link: Link) -> Bool {
     :clock(run, from, to) => {
       passed = tick_time(history, run.at(to)) - tick_time(history, run.at(from))
       if from <= to {
-        is_within_drift(limits, Int(to) - Int(from), passed)
+        is_within_drift(drift_limit(limits, run), Int(to) - Int(from), passed)
       } else {
-        is_within_drift(limits, Int(from) - Int(to), -passed)
+        is_within_drift(drift_limit(limits, run), Int(from) - Int(to), -passed)
       }
     }
     :forward(cited) | :backward(cited) => is_true(history, limits, cited.note)
@@ -126,14 +133,14 @@ pub spec fn all_from(log: Logbook, links: [Link]) -> Bool {
   every link in links { is_from(log, link) }
 }
 
-// The log's notes are true, and its clocks kept its drift limit. This asks only about the stamps
+// The log's notes are true, and each clock kept its own limit. This asks only about the stamps
 // that it names, since a history is finite, and no history would do for every stamp of every run.
 pub spec fn keeps_limits(history: History, log: Logbook) -> Bool {
   (every cited in log.notes { is_true(history, log.limits, cited.note) })
     and every a: Stamp, b: Stamp {
       if names(log, a) and names(log, b) and a.run == b.run and a.counter <= b.counter {
         passed = tick_time(history, b) - tick_time(history, a)
-        is_within_drift(log.limits, Int(b.counter) - Int(a.counter), passed)
+        is_within_drift(drift_limit(log.limits, a.run), Int(b.counter) - Int(a.counter), passed)
       }
     }
 }
@@ -161,7 +168,7 @@ pub proof fn limits_can_be_kept() {
   spec fix = Note.fix(Fix { at: ridge.at(0), time: Moment.epoch() })
   spec encounter = Note.encounter(Encounter { heard: creek.at(0), sent: ridge.at(60) })
   spec log = Logbook {
-    limits: Limits { drift_ppm: 50, delay_ms: 200, fix_error_ms: 100 },
+    limits: Limits { defaults: Defaults { drift_ppm: 50, delay_ms: 200, fix_error_ms: 100 } },
     notes: [CitedNote { line: 2, note: fix }, CitedNote { line: 3, note: encounter }],
   }
 
