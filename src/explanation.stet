@@ -12,7 +12,8 @@ pub fn explain(dating: Dating, at: Stamp) -> Text {
       + explain_latest(range.latest_chain, limits)
       + "\nThe range ends one tick later, since the counter showed {at.counter} for that long.\n"
     :unanchored => ""
-    :contradicted(number) => "\n{describe_contradiction(number, dating.contradictions[number - 1])}"
+    :contradicted(number) =>
+      "\n{describe_contradiction(number, dating.contradictions[number - 1], limits)}"
   }
 
   "{at}  {describe_verdict(verdict)}\n{details}{caution(dating.contradictions.size)}"
@@ -27,7 +28,7 @@ fn explain_earliest(links: [Link], limits: Limits) -> Text {
   var text = "\nThe earliest that each counter was reached\n", picos = i128(0)
   for link in links.reversed() {
     picos -= link.bound(limits)
-    text.add(step(seconds_rounded_down(picos), link.start(), link))
+    text.add(step(seconds_rounded_down(picos), link.start(), link, limits))
   }
 
   text
@@ -37,13 +38,13 @@ fn explain_latest(links: [Link], limits: Limits) -> Text {
   var text = "\nThe latest that each counter was reached\n", picos = i128(0)
   for link in links {
     picos += link.bound(limits)
-    text.add(step(seconds_rounded_up(picos), link.end(), link))
+    text.add(step(seconds_rounded_up(picos), link.end(), link, limits))
   }
 
   text
 }
 
-fn step(seconds: i128, point: Point, link: Link) -> Text {
+fn step(seconds: i128, point: Point, link: Link, limits: Limits) -> Text {
   :tick(stamp) = point else panic("a range's chain has the epoch only at one end")
-  "  {format_date(seconds)}  {"{stamp}".pad_end(14)}  {describe_link(link)}\n"
+  "  {format_date(seconds)}  {"{stamp}".pad_end(14)}  {describe_link(link, limits)}\n"
 }

@@ -1,7 +1,8 @@
-// The station's log as text: a line of limits, and then a record on each line.
+// The station's log as text: a line of limits, and then a record or a clock's limit on each line.
 import time
 import ./records {
-  Defaults, DriftPpm, Encounter, Fix, Limits, Note, Reading, Record, Stamp, parse_u32,
+  CitedDrift, ClockOwner, Defaults, DriftPpm, Encounter, Fix, Limits, Note, Reading, Record, Run,
+  Stamp, parse_u32,
 }
 
 // Reports cite a note by its line in the log.
@@ -12,6 +13,8 @@ pub data Logbook { limits: Limits, readings: List<Reading> = [], notes: List<Cit
 pub table Problem | message: Str {
   bad_limits      | "expected limits drift_ppm=N delay_ms=N fix_error_ms=N, with a drift below 1000000"
   changed_limits  | "these limits differ from the first ones"
+  bad_clock       | "expected clock LOGGER drift_ppm=N or clock LOGGER/BOOT drift_ppm=N, with a drift below 1000000"
+  changed_clock   | "this clock already has a different limit"
   bad_record      | "expected reading STAMP VALUE, fix STAMP TIME or encounter STAMP heard STAMP"
   bad_stamp       | "a stamp is LOGGER/BOOT@COUNTER, each a number from 0 to 4294967295"
   bad_time        | "expected a time such as 2027-01-01T06:00:00Z"
@@ -105,6 +108,13 @@ fn Logbook.add_line(edit self, line: Int, words: [Str]) {
     return
   }
 
+  if words is ["clock", ..] {
+    (owner, drift_ppm) = parse_clock(words) else fail Problem.bad_clock
+    first = @limits.clocks.get_or_insert(owner, CitedDrift { line, drift_ppm })
+    if first.drift_ppm != drift_ppm { fail Problem.changed_clock }
+    return
+  }
+
   match parse_record(words) {
     :reading(reading) => @readings.push(reading)
     :note(note) => @notes.push(CitedNote { line, note })
@@ -114,11 +124,24 @@ fn Logbook.add_line(edit self, line: Int, words: [Str]) {
 fn parse_limits(words: [Str]) -> Defaults? {
   ["limits", drift, delay, fix_error] = words else return none
   Defaults {
-    drift_ppm: try DriftPpm.of(try parse_setting(drift, "drift_ppm=")),
+    drift_ppm: try parse_drift(drift),
     delay_ms: try parse_setting(delay, "delay_ms="),
     fix_error_ms: try parse_setting(fix_error, "fix_error_ms="),
   }
 }
+
+fn parse_clock(words: [Str]) -> (ClockOwner, DriftPpm)? {
+  ["clock", name, drift] = words else return none
+  owner: ClockOwner = if Run.parse(name) is some(run) {
+    :run(run)
+  } else {
+    :logger(try parse_u32(name))
+  }
+
+  (owner, try parse_drift(drift))
+}
+
+fn parse_drift(word: Str) -> DriftPpm? { DriftPpm.of(try parse_setting(word, "drift_ppm=")) }
 
 fn parse_setting(word: Str, label: Str) -> u32? { parse_u32(try word.strip_prefix(label)) }
 

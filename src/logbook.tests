@@ -58,3 +58,45 @@ test "the limits come first, and may be repeated" {
   expect parse("reading 1/1@0 5\n{limits_line}") fails BadLine { line: 1, problem: :bad_limits }
   expect parse(limits_line.repeat(2)) == parse(limits_line)
 }
+
+test "a malformed clock line is refused" {
+  line = each(
+    "clock",
+    "clock 7",
+    "clock drift_ppm=5",
+    "clock 7 5",
+    "clock 7 delay_ms=5",
+    "clock 7 drift_ppm=",
+    "clock 7 drift_ppm=-1",
+    "clock 7 drift_ppm=1000000",
+    "clock 7 drift_ppm=5 drift_ppm=5",
+    "clock 7/ drift_ppm=5",
+    "clock /3 drift_ppm=5",
+    "clock 7/3@0 drift_ppm=5",
+    "clock 4294967296 drift_ppm=5",
+    "clock 7/4294967296 drift_ppm=5",
+  )
+
+  expect_refused(line, :bad_clock)
+}
+
+expect parse("clock 7 drift_ppm=5\n{limits_line}") fails BadLine { line: 1, problem: :bad_limits }
+
+test "a run's own line comes before its logger's, in either order, looser or tighter" {
+  drift_ppm: DriftPpm = each(0, 999_999)
+  (own, loggers) = ("clock 7/3 drift_ppm={drift_ppm}\n", "clock 7 drift_ppm=20000\n")
+  limits = parse(limits_line + each(own + loggers, loggers + own)).limits
+  expect limits.drift_of(Run { logger: 7, boot: 3 }) == drift_ppm
+  expect limits.drift_of(Run { logger: 7, boot: 4 }) == 20_000
+  expect limits.drift_of(Run { logger: 3, boot: each(3, 7) }) == 50
+}
+
+test "a clock line may be repeated but not changed, even in logs that were joined" {
+  owner = each("7", "7/3")
+  log = "{limits_line}clock {owner} drift_ppm=5\n"
+  expect parse(log.repeat(2)) == parse(log)
+  expect parse("{log}{limits_line}clock 0{owner} drift_ppm={each(4, 6, 50)}\n") fails BadLine {
+    line: 4,
+    problem: :changed_clock,
+  }
+}

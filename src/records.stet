@@ -29,12 +29,16 @@ pub fn Run.at(self, counter: Counter) -> Stamp {
   Stamp { run: self, counter }
 }
 
+// Reads LOGGER/BOOT, as in 7/2.
+pub fn Run.parse(text: Str) -> Run? {
+  (logger, some(boot)) = text.cut('/') else return none
+  Run { logger: try parse_u32(logger), boot: try parse_u32(boot) }
+}
+
 // Reads LOGGER/BOOT@COUNTER, as in 7/2@3600.
 pub fn Stamp.parse(text: Str) -> Stamp? {
-  (logger, some(rest)) = text.cut('/') else return none
-  (boot, some(counter)) = rest.cut('@') else return none
-  run = Run { logger: try parse_u32(logger), boot: try parse_u32(boot) }
-  run.at(try parse_u32(counter))
+  (run, some(counter)) = text.cut('@') else return none
+  Stamp { run: try Run.parse(run), counter: try parse_u32(counter) }
 }
 
 pub fn parse_u32(digits: Str) -> u32? { u32.of(try digits.to_u64()) }

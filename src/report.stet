@@ -5,6 +5,7 @@ import ./chain { Link, cited_lines, picos_per_micro }
 import ./dating { Dating, Verdict }
 import ./evidence { Contradiction }
 import ./logbook { Logbook, format_note }
+import ./records { Limits }
 
 const micros_per_second = 1_000_000
 
@@ -20,7 +21,7 @@ pub fn write(log: Logbook, dating: Dating, add: fn([u8]) fails io.Error) {
   add("Contradictions: {dating.contradictions.size}\n")
 
   for index, contradiction in dating.contradictions {
-    add("\n{describe_contradiction(index + 1, contradiction)}")
+    add("\n{describe_contradiction(index + 1, contradiction, log.limits)}")
   }
 
   if not dating.contradictions.is_empty() { add("\n{caution}\n") }
@@ -68,16 +69,20 @@ pub fn describe_verdict(verdict: Verdict) -> Text {
 
 fn format_lines(links: [Link]) -> Text { cited_lines(links).map(line => "{line}").join(">") }
 
-pub fn describe_contradiction(number: Int, contradiction: Contradiction) -> Text {
+pub fn describe_contradiction(number: Int, contradiction: Contradiction, limits: Limits) -> Text {
   excess = format_seconds(contradiction.excess_picos)
   var text = "Contradiction {number}: these disagree by {excess} s more than the limits allow\n"
-  for link in contradiction.links { text.add("  {describe_link(link)}\n") }
+  for link in contradiction.links { text.add("  {describe_link(link, limits)}\n") }
   text
 }
 
-pub fn describe_link(link: Link) -> Text {
+pub fn describe_link(link: Link, limits: Limits) -> Text {
   match link {
-    :clock(run, from, to) => "the clock of {run} counted from {min(from, to)} to {max(from, to)}"
+    :clock(run, from, to) => {
+      counted = "the clock of {run} counted from {min(from, to)} to {max(from, to)}"
+      clock = limits.clock_of(run) else return counted
+      "{counted}, within {clock.drift_ppm} ppm by line {clock.line}"
+    }
     :forward(cited) | :backward(cited) => "line {cited.line}: {format_note(cited.note)}"
     :reboot(order) => "{order.later.run} booted after {order.earlier}"
   }
