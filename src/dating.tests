@@ -3,7 +3,7 @@ import ./chain { cited_lines }
 import ./logbook
 import ./model {
   Model, Quarrel, Sketch, avoiding, could_be_true, disagreeing, is_disputed_in, log_text,
-  model_epoch, sketch_log, stamp_in,
+  model_epoch, sketch_log, stamp_in, under_clocks,
 }
 
 fn date_lines(lines: [Str]) -> Dating {
@@ -76,7 +76,10 @@ fn check_blame(sketches: [Sketch], found: [Contradiction]) {
 fn check_against_model(sketches: [Sketch]) {
   dating = Dating.of(logbook.parse(log_text(sketches)))
   expect dating.contradictions.is_empty() == could_be_true(sketches)
-  for found in dating.contradictions { expect not could_be_true(cited(sketches, found.links)) }
+  for found in dating.contradictions {
+    expect not could_be_true(under_clocks(sketches, cited(sketches, found.links)))
+  }
+
   check_blame(sketches, dating.contradictions)
 
   suspects = dating.contradictions.flat_map(found => found.runs().keys())
@@ -96,7 +99,8 @@ fn check_against_model(sketches: [Sketch]) {
 
       // The lines that it cites are enough.
       support = cited(sketches, range.earliest_chain + range.latest_chain)
-      expect Model.of(support, orders_boots: false).range(slot) == (earliest, latest)
+      expect Model.of(under_clocks(sketches, support), orders_boots: false).range(slot)
+        == (earliest, latest)
     } else {
       expect verdict is :unanchored
     }

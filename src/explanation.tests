@@ -57,7 +57,8 @@ test "an explanation agrees with the report, and its steps add up to its range" 
       expect output.lines().size == 1
     } else {
       earliest = End.earliest.follow(sketches, output, slot).floor_div(one_second)
-      latest = (End.latest.follow(sketches, output, slot) + slow_tick).ceil_div(one_second)
+      latest =
+        (End.latest.follow(sketches, output, slot) + slow_tick(sketches, slot)).ceil_div(one_second)
       expect verdict.starts_with("{iso(earliest)} to {iso(latest)}  ")
     }
   }

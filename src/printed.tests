@@ -1,6 +1,6 @@
 // Helpers for tests that read what the program prints.
 import time
-import ./model { Bound, Sketch, clock_bound, model_epoch, stamp_in }
+import ./model { Bound, Sketch, clock_bound, governing, model_epoch, stamp_in }
 
 pub fn iso(seconds: Int) -> Text { "{time.Timestamp.of(Moment.from_seconds(seconds))}" }
 
@@ -15,17 +15,20 @@ pub fn take_step(sketches: [Sketch], step: Str, from: Int) -> (Bound, Int?)? {
   if step.cut(':') is (label, some(note)) and label.strip_prefix("line ") is some(number) {
     sketch = sketches[(try number.to_int()) - 1]
     if note != " {sketch.text()}" { return none }
-    out = try sketch.bounds().first_where(bound => bound.from == from)
-    return (out, sketch.bounds().first_where(bound => bound.to == from)?.most)
+    out = try sketch.bounds(sketches).first_where(bound => bound.from == from)
+    return (out, sketch.bounds(sketches).first_where(bound => bound.to == from)?.most)
   }
 
   if from == model_epoch { return none }
   here = stamp_in(from)
+  citation =
+    governing(sketches, from).map(((line, drift)) => ", within {drift} ppm by line {line}") else ""
   for to in 0..model_epoch {
     there = stamp_in(to)
     counters = "{min(here.counter, there.counter)} to {max(here.counter, there.counter)}"
-    if there.run == here.run and step == "the clock of {here.run} counted from {counters}" {
-      return (clock_bound(from, to), clock_bound(to, from).most)
+    if there.run == here.run
+        and step == "the clock of {here.run} counted from {counters}{citation}" {
+      return (clock_bound(sketches, from, to), clock_bound(sketches, to, from).most)
     }
 
     is_earlier_boot = there.run.logger == here.run.logger and there.run.boot < here.run.boot

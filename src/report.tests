@@ -2,7 +2,7 @@
 import ./logbook
 import ./model {
   Model, Quarrel, Sketch, avoiding, could_be_true, disagreeing, is_disputed_in, log_text,
-  model_epoch, show_disagreement, sketch_log, stamp_in,
+  model_epoch, show_disagreement, sketch_log, stamp_in, under_clocks,
 }
 import ./printed { iso, section, take_step }
 import ./records { Run }
@@ -59,7 +59,7 @@ fn checked_chain(trusted: [Sketch], chain: Str, slot: Int) -> (Int, Int)? {
   }
 
   expect run == stamp_in(slot).run
-  Model.of(notes, orders_boots: false).range(slot)
+  Model.of(under_clocks(trusted, notes), orders_boots: false).range(slot)
 }
 
 // What the model makes of a log, once the printed contradictions are set aside.
@@ -154,7 +154,7 @@ test "just the pairs that disagree are listed, each with two lines that prove it
     }
 
     expect rows[index] == "{a} and {b}  lines {first} and {second}" and first < second
-    expect show_disagreement(sketches[first - 1], sketches[second - 1], a, b)
+    expect show_disagreement(sketches, sketches[first - 1], sketches[second - 1], a, b)
   }
 }
 
