@@ -7,7 +7,7 @@ import ./records { Defaults, DriftPpm, Limits, LoggerId, Run, Stamp }
 import ./truth { all_from, drift_limit, is_from, lies_in }
 
 // The contradiction is made of two encounters between the runs, and their clocks.
-pub data Disagreement { lower: Run, higher: Run, contradiction: Contradiction }
+pub data Disagreement { lower: Run, higher: Run, contradiction: Contradiction, trips: Trips }
 
 pub spec fn Disagreement.runs(self) -> (Run, Run) { (@lower, @higher) }
 
@@ -85,6 +85,26 @@ pub spec fn lists_all(pairs: [Disagreement], log: Logbook) -> Bool {
   }
 }
 
+// All the encounters between two runs, as links from one of them and back to it.
+pub type Trips {
+  pub readonly home: Run,
+  pub readonly away: Run,
+  limits: TripLimits,
+  outward: List<Link>,
+  homeward: List<Link>,
+} where home.logger != away.logger
+
+// The same encounters, as the other run sees them.
+pub fn Trips.reversed(self) -> Trips {
+  limits = TripLimits { ..@limits, home_ppm: @limits.away_ppm, away_ppm: @limits.home_ppm }
+  Trips { home: @away, away: @home, limits, outward: @homeward, homeward: @outward }
+}
+
+// Whether the runs would disagree if the one at home had this limit.
+pub fn Trips.would_clash(self, home_ppm: DriftPpm) -> Bool {
+  find_clash(@outward, @homeward, TripLimits { ..@limits, home_ppm }) is not none
+}
+
 // Gives each pair of runs that disagree once, in order.
 pub fn find_all(log: Logbook) -> List<Disagreement> {
   claim every pair in result { pair.is_shown_by(log) }
@@ -147,12 +167,14 @@ fn find_between(lower: Run, higher: Run, notes: [CitedNote], log: Logbook) -> Di
     if lower != higher and leads(log, link, higher, lower) { homeward.has(link) }
   }
 
-  (there, back) = try find_clash(outward, homeward, TripLimits.of(log.limits, lower, higher))
+  limits = TripLimits.of(log.limits, lower, higher)
+  (there, back) = try find_clash(outward, homeward, limits)
   links = leading_to(there, stamps_of(back).0) + leading_to(back, stamps_of(there).0)
   prove links.has(there) and links.has(back)
   prove all_from(log, links)
   contradiction = Contradiction.of(links, log.limits) else panic("a clash is a contradiction")
-  Disagreement { lower, higher, contradiction }
+  trips = Trips { home: lower, away: higher, limits, outward, homeward }
+  Disagreement { lower, higher, contradiction, trips }
 }
 
 // The runs that disagree with runs of two or more other loggers.

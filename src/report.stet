@@ -2,6 +2,7 @@
 import io
 import time
 import ./chain { Link, cited_lines, picos_per_micro }
+import ./checklist { ClockToCheck, clocks_to_check }
 import ./dating { Dating, Verdict }
 import ./evidence { Contradiction }
 import ./logbook { Logbook, format_note }
@@ -37,6 +38,10 @@ pub fn write(log: Logbook, dating: Dating, add: fn([u8]) fails io.Error) {
     add("  {pair.lower} and {pair.higher}  lines {lines[0]} and {lines[1]}\n")
   }
 
+  clocks = clocks_to_check(log, dating.disagreements)
+  if not clocks.is_empty() { add("\nClocks to check\n") }
+  for clock in clocks { add("  {describe_clock(clock)}\n") }
+
   if undated.size < dating.runs.size { add("\nWhen each run began\n") }
   for run in dating.runs {
     if not undated.has(run) {
@@ -48,6 +53,16 @@ pub fn write(log: Logbook, dating: Dating, add: fn([u8]) fails io.Error) {
   for reading in log.readings {
     add("  {reading.at}  {reading.value}  {describe_verdict(dating.verdict(reading.at))}\n")
   }
+}
+
+fn describe_clock(clock: ClockToCheck) -> Text {
+  need = if clock.least_drift is some(drift_ppm) {
+    "needs at least drift_ppm={drift_ppm}"
+  } else {
+    "no drift limit is enough"
+  }
+
+  "logger {clock.logger}  disagrees with {clock.disagrees_with} of {clock.met} met  {need}"
 }
 
 pub fn describe_verdict(verdict: Verdict) -> Text {

@@ -1,8 +1,8 @@
 // These tests read a generated log's report as a user would, and check its words against the model.
 import ./logbook
 import ./model {
-  Model, Quarrel, Sketch, avoiding, could_be_true, disagreeing, is_disputed_in, log_text,
-  model_epoch, show_disagreement, sketch_log, stamp_in, under_clocks,
+  Model, ModelDrift, Quarrel, Sketch, avoiding, could_be_true, disagreeing, is_disputed_in,
+  log_text, model_epoch, show_disagreement, sketch_log, stamp_in, under_clocks,
 }
 import ./printed { iso, section, take_step }
 import ./records { Run }
@@ -169,5 +169,43 @@ test "a run that two other loggers dispute is on a contradiction, and has no dat
       cycles.find_where(cycle => cycle.runs.has(run)) else panic("{run} is on no contradiction")
     expect section(report, "Runs that can't be dated")
       .has("{run}  no date: its run is in contradiction {index + 1}")
+  }
+}
+
+// Whether the logger's pairs would all agree if each of its runs had this limit.
+fn would_agree(sketches: [Sketch], pairs: [(Run, Run)], logger: u32, drift: ModelDrift) -> Bool {
+  // In the model, these come first and so stand in for any later lines for the same runs.
+  stated = [0, 4].map(offset => Sketch.clock(Int(logger) * 8 + offset, true, drift))
+  not disagreeing(stated + sketches)
+    .any(((a, b)) => pairs.has((a, b)) and (a.logger == logger or b.logger == logger))
+}
+
+// How many other loggers share one of these groups of runs with the logger.
+fn count_partners(groups: [List<Run>], logger: u32) -> Int {
+  own = groups.filter(group => group.any(run => run.logger == logger))
+  Set.of(own.flat_map(group => group.map(run => run.logger))).count(other => other != logger)
+}
+
+test "each logger in a pair is a clock to check, with the least limit that would do" (
+  quarrel: Quarrel,
+) {
+  sketches = quarrel.log()
+  report = printed_report(log_text(sketches))
+  pairs = disagreeing(sketches)
+  expect report.contains("\n\nClocks to check\n") == not pairs.is_empty()
+
+  (listed, noted) = (pairs.map(((a, b)) => copy [a, b][..]), sketches.map(sketch => sketch.runs()))
+  expected = Set.of(listed.flat_map(pair => pair.map(run => run.logger)))
+    .map(logger => (-count_partners(listed, logger), count_partners(noted, logger), logger))
+    .sorted()
+
+  rows = section(report, "Clocks to check")
+  expect rows.size == expected.size
+  for index, (rank, met, logger) in expected {
+    start = "logger {logger}  disagrees with {-rank} of {met} met  needs at least drift_ppm="
+    expect rows[index].starts_with(start)
+    least = rows[index].trim_prefix(start).to_int() else panic("it ends with a number")
+    expect would_agree(sketches, pairs, logger, least)
+    expect not would_agree(sketches, pairs, logger, least - 1)
   }
 }
