@@ -1,6 +1,7 @@
 // A simulated logger's clock, whose rate wanders as the temperature changes.
 import random { Rng }
 import ./records { Counter, DriftPpm }
+import ./truth { is_within_drift }
 
 // The lengths that one count may have, in microseconds.
 pub data TickRange { shortest: Int, longest: Int } where 0 < shortest <= longest
@@ -16,6 +17,16 @@ pub fn TickRange.within(drift_ppm: DriftPpm) -> TickRange {
 pub fn TickRange.beyond(drift_ppm: DriftPpm) -> TickRange {
   length = TickRange.within(drift_ppm).shortest * 99 / 100
   TickRange { shortest: length, longest: length }
+}
+
+// The least limit that a bad clock keeps, or none if it's twice as fast as it should be.
+pub fn bad_clock_drift(drift_ppm: DriftPpm) -> DriftPpm? {
+  claim every limit: DriftPpm {
+    is_within_drift(limit, 1, TickRange.beyond(drift_ppm).shortest)
+      == (result is some(least) and limit >= least)
+  }
+
+  DriftPpm.of(1_000_000_000_000.ceil_div(TickRange.beyond(drift_ppm).shortest) - 1_000_000)
 }
 
 // Half of all draws are at the very limit, where a range is likeliest to miss.

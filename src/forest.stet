@@ -3,7 +3,8 @@
 import cli
 import math { tau }
 import random { Rng }
-import ./crystal { Crystal, TickRange }
+import ./crystal { Crystal, TickRange, bad_clock_drift }
+import ./logbook
 import ./logger { Logger, wake_interval }
 import ./radio { Address, Packet, Reply }
 import ./records { Defaults, DriftPpm, LoggerId, Record, Stamp }
@@ -14,19 +15,22 @@ type Positive = u16 where it >= 1
 type Days = Int where 1 <= it <= 20_000  // The fastest clock's counter still fits after this.
 
 pub data Plan {
-  seed: u64 = 1,              // the same seed and options give the same season
-  loggers: Positive = 12,     // how many loggers there are
-  days: Days = 120,           // how long the season lasts
-  receivers: u16 = 2,         // how many of the loggers can get satellite time
-  fix_hours: Positive = 120,  // the mean hours of power between a receiver's fixes
-  run_hours: Positive = 96,   // the mean length of a run that survives its first minutes
-  loss: Percent = 20,         // the percentage of packets that are lost
-  drift_ppm: DriftPpm = 50,   // the stated drift limit, in parts per million
-  bad_clocks: u16 = 0,        // how many loggers' clocks run 1% faster than the limit allows
-  false_fixes: Percent = 0,   // the percentage of fixes that are wrong by 1 to 48 hours
+  seed: u64 = 1,               // the same seed and options give the same season
+  loggers: Positive = 12,      // how many loggers there are
+  days: Days = 120,            // how long the season lasts
+  receivers: u16 = 2,          // how many of the loggers can get satellite time
+  fix_hours: Positive = 120,   // the mean hours of power between a receiver's fixes
+  run_hours: Positive = 96,    // the mean length of a run that survives its first minutes
+  loss: Percent = 20,          // the percentage of packets that are lost
+  drift_ppm: DriftPpm = 50,    // the stated drift limit, in parts per million
+  bad_clocks: u16 = 0,         // how many loggers' clocks run 1% faster than the limit allows
+  false_fixes: Percent = 0,    // the percentage of fixes that are wrong by 1 to 48 hours
+  state_clocks: Bool = false,  // end the log with a clock line for each bad clock
 }
   where receivers <= loggers, "--receivers is above --loggers",
-    bad_clocks <= loggers, "--bad-clocks is above --loggers"
+    bad_clocks <= loggers, "--bad-clocks is above --loggers",
+    not state_clocks or bad_clocks == 0 or bad_clock_drift(drift_ppm) is not none,
+    "--state-clocks can't state a limit above 999999, so lower --drift-ppm"
 
 pub Plan is cli.Cli
 
@@ -45,6 +49,13 @@ pub data Season {
   collected: List<Record>,         // what reached the station
   waiting: List<Record>,           // what the loggers' outboxes held at the end
   true_times: Map<Stamp, Moment>,  // of every reading that was taken
+  stated_clocks: List<(LoggerId, DriftPpm)> = [],
+}
+
+pub fn Season.log(self) -> Text {
+  var text = logbook.format(@limits, @collected)
+  for (id, drift_ppm) in @stated_clocks { text.add("{logbook.format_clock(id, drift_ppm)}\n") }
+  text
 }
 
 pub fn simulate(plan: Plan) -> Season {
@@ -66,6 +77,7 @@ pub fn simulate(plan: Plan) -> Season {
     collected: forest.station.collected.keys(),
     waiting: forest.sites.flat_map(site => site.logger.outbox.waiting.into_list()),
     true_times: forest.true_times,
+    stated_clocks: forest.stated_clocks(),
   }
 }
 
@@ -84,6 +96,7 @@ fn is_sooner(a: Scheduled, b: Scheduled) -> Bool { a.at < b.at }
 type Site {
   logger: Logger,
   has_receiver: Bool,
+  has_bad_clock: Bool,
   tick_range: TickRange,
   crystal: Crystal? = none,  // none while the power is off
 }
@@ -104,18 +117,34 @@ fn Forest.new(plan: Plan) -> Forest {
   receivers = Set.of(forest.rng.sample(ids, plan.receivers))
   bad_clocks = Set.of(forest.rng.sample(ids, plan.bad_clocks))
   for id in ids {
-    tick_range = if bad_clocks.has(id) {
+    has_bad_clock = bad_clocks.has(id)
+    tick_range = if has_bad_clock {
       TickRange.beyond(plan.drift_ppm)
     } else {
       TickRange.within(plan.drift_ppm)
     }
 
-    forest.sites.push(Site { logger: Logger(id), has_receiver: receivers.has(id), tick_range })
+    forest.sites.push(Site {
+      logger: Logger(id),
+      has_receiver: receivers.has(id),
+      has_bad_clock,
+      tick_range,
+    })
+
     forest.schedule_within(max_outage, :power_on(id))
   }
 
   forest.schedule(season_start, :station_wake)
   forest
+}
+
+fn Forest.stated_clocks(self) -> List<(LoggerId, DriftPpm)> {
+  if not @plan.state_clocks { return [] }
+  @sites.filter_map(site => if site.has_bad_clock {
+    (site.logger.run.logger, bad_clock_drift(@plan.drift_ppm) else panic("the plan allows it"))
+  } else {
+    none
+  })
 }
 
 fn Forest.schedule(edit self, at: Moment, take event: Event) {

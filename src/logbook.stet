@@ -1,8 +1,8 @@
 // The station's log as text: a line of limits, and then a record or a clock's limit on each line.
 import time
 import ./records {
-  CitedDrift, ClockOwner, Defaults, DriftPpm, Encounter, Fix, Limits, Note, Reading, Record, Run,
-  Stamp, parse_u32,
+  CitedDrift, ClockOwner, Defaults, DriftPpm, Encounter, Fix, Limits, LoggerId, Note, Reading,
+  Record, Run, Stamp, parse_u32,
 }
 
 // Reports cite a note by its line in the log.
@@ -183,6 +183,10 @@ pub fn format(limits: Defaults, entries: [Record]) -> Text {
   }
 
   text
+}
+
+pub fn format_clock(logger: LoggerId, drift_ppm: DriftPpm) -> Text {
+  "clock {logger} drift_ppm={drift_ppm}"
 }
 
 pub fn format_note(note: Note) -> Text {

@@ -50,7 +50,7 @@ fn read_logbook(file: cli.FileOrDash) -> Logbook {
 
 fn simulate(plan: Plan) -> u8 {
   season = forest.simulate(plan)
-  io.with_stdout(add => add(logbook.format(season.limits, season.collected)))
+  io.with_stdout(add => add(season.log()))
   0
 }
 

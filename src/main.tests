@@ -726,3 +726,26 @@ test "no drift limit is enough for a clock that's more than twice too fast" with
     expect run_command("date -", input: log) == CommandResult { exit_code: 1, stdout: expected }
   })
 }
+
+test "--state-clocks ends the same log with each bad clock's limit, in order" with scenarios {
+  command = "simulate --days 2 --bad-clocks 3"
+  lines = [6, 7, 9].map(logger => "clock {logger} drift_ppm=10152\n").join("")
+  with_tool(() => {
+    expect run_command("{command} --state-clocks")
+      == CommandResult { stdout: run_command(command).stdout + lines }
+  })
+}
+
+test "--state-clocks is refused only if a bad clock needs more than 999999" with scenarios {
+  command = "{each("simulate", "trial")} --loggers 1 --receivers 1 --days 1"
+  with_tool(() => {
+    expect run_command("{command} --drift-ppm 979998 --bad-clocks 1 --state-clocks").exit_code == 0
+    expect run_command("{command} --drift-ppm 999999 --state-clocks").exit_code == 0
+    expect run_command("{command} --drift-ppm 999999 --bad-clocks 1").exit_code == 0
+
+    refused = run_command("{command} --drift-ppm 979999 --bad-clocks 1 --state-clocks")
+    expect refused.exit_code == 2
+      and refused.stdout == ""
+      and refused.stderr.contains("above 999999")
+  })
+}

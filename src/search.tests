@@ -21,7 +21,7 @@ test "every cycle between fixes is found at once, from the shortest" {
 test "passing gains on ends a long search sooner, with the same distances" {
   season = simulate(Plan { seed: each(1, 2, 3), loggers: 8, days: 90, receivers: 0 })
   fix = each("", "fix 4/12@0 2027-02-15T00:00:00Z\n")
-  graph = Graph.of(logbook.parse(logbook.format(season.limits, season.collected) + fix))
+  graph = Graph.of(logbook.parse(season.log() + fix))
   direction = each(Direction.all)
 
   var plain = Search(graph, graph.note_edges, direction), rounds = 1

@@ -17,9 +17,7 @@ pub data Score {
 }
 
 pub fn Score.of(season: Season) -> Score {
-  log = logbook.parse(logbook.format(season.limits, season.collected)) catch _ {
-    panic("the station's own log can be read")
-  }
+  log = logbook.parse(season.log()) catch _ { panic("the station's own log can be read") }
 
   collected = Set.of(log.readings.map(reading => reading.at))
   held = Set.of(season.waiting.filter_map(reading_stamp))

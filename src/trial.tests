@@ -29,6 +29,22 @@ test "bad clocks and false fixes are reported" {
   expect score.contradictions > 0 and score.contradicted > 0
 }
 
+// Above this, a bad clock's limit can't be stated, and the plan is refused.
+type StatableDrift = Int where 0 <= it <= 979_998
+
+test "with the bad clocks stated, nothing is contradicted and no range misses" (
+  seed: u64,
+  any_drift: StatableDrift,
+) {
+  plan = Plan { ..small, seed, drift_ppm: each(50, any_drift), bad_clocks: 3, state_clocks: true }
+  expect Score.of(simulate(plan)).is_clean()
+}
+
+test "over months, stating the bad clocks gets nearly every reading back" {
+  score = Score.of(simulate(Plan { seed: each(1, 2, 11), bad_clocks: 3, state_clocks: true }))
+  expect score.is_clean() and score.widths.size * 100 > score.taken * 98
+}
+
 test "a bad clock whose neighbors are all set aside spoils no date" {
   expect Score.of(simulate(Plan { seed: 11, bad_clocks: 1 })).missed == 0
 }
