@@ -1,5 +1,5 @@
 #!/bin/bash
-# A season with faults, or with no fixes, has to be dated about as quickly as a clean one.
+# A season with faults, clock lines or no fixes has to be dated about as quickly as a clean one.
 set -eu
 
 # Prints the milliseconds of processor time that it takes to date a log.
@@ -36,6 +36,20 @@ done
 for faults in "" "--bad-clocks 3"; do
   simulate --run-hours 65535 $faults
   check season.log "runs that last all year $faults"
+done
+
+simulate --bad-clocks 3 --state-clocks
+check season.log "bad clocks that are stated"
+
+# The clocks keep 50 ppm, so under the tighter limits nearly every pair disagrees.
+for runs in "" "--run-hours 65535"; do
+  simulate $runs
+  for least in 0 50; do
+    awk -v least=$least '{ print } $1 == "reading" && sub(/@0$/, "", $2) {
+      print "clock " $2 " drift_ppm=" least + stated++ % 20
+    }' season.log > clocks.log
+    check clocks.log "a clock line for every run, from $least ppm $runs"
+  done
 done
 
 # Trying every two of these would take minutes. Only the last two disagree.
