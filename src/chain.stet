@@ -137,7 +137,30 @@ pub fn Link.bound(self, limits: Limits) -> i128 {
     if holds(history, limits, self) { picos_between(history, @start(), @end()) <= result }
   }
 
+  if self is :forward(cited) | :backward(cited) {
+    proof note_bounds_hold(cited, limits)
+  }
+
   @bound_with(limits.drift_of(@timing_run()), limits.defaults)
+}
+
+proof fn note_bounds_hold(cited: CitedNote, limits: Limits) {
+  spec (forward, backward) = (Link.forward(cited), Link.backward(cited))
+  claim every history: History {
+    if is_true(history, limits, cited.note) {
+      -backward.bound_with(drift_limit(limits, backward.timing_run()), limits.defaults)
+        <= picos_between(history, source(cited.note), target(cited.note))
+        <= forward.bound_with(drift_limit(limits, forward.timing_run()), limits.defaults)
+    }
+  }
+
+  match cited.note {
+    :fix(fix) => event_follows_tick(limits, fix.at)
+    :encounter(encounter) => {
+      event_follows_tick(limits, encounter.sent)
+      event_follows_tick(limits, encounter.heard)
+    }
+  }
 }
 
 // What that bound would be if the link's timing run had this drift limit.

@@ -16,9 +16,9 @@ type Scope = fixes | pairs | notes | notes_and_reboots
 pub fn remove_all(edit graph: Graph, pairs: [Disagreement]) -> List<Contradiction> {
   proved require every pair in pairs { pair.is_shown_by(graph.log) }
   proved require lists_all(pairs, graph.log)
-  claim graph.log == old graph.log
+  claim identical(graph.log, old graph.log)
   claim every found in result {
-    found.limits == graph.limits and all_from(graph.log, found.links)
+    identical(found.limits, graph.limits) and all_from(graph.log, found.links)
   }
 
   claim every run: Run {

@@ -35,11 +35,11 @@ pub type Dating {
   earliest: Search,
   latest: Search,
 }
-  claim @graph.log == @log and @earliest.is_over(@log) and @latest.is_over(@log)
+  claim identical(@graph.log, @log) and @earliest.is_over(@log) and @latest.is_over(@log)
 
   // A contradiction is under the log's limits, and cites only the log's notes.
   claim every found in @contradictions {
-    found.limits == @log.limits and all_from(@log, found.links)
+    identical(found.limits, @log.limits) and all_from(@log, found.links)
   }
 
   // Just the pairs that disagree are listed, once each, in order, with two encounters that show it.
@@ -73,7 +73,7 @@ pub proof fn no_false_alarm(dating: Dating, history: History) {
 }
 
 pub fn Dating.of(log: Logbook) -> Dating {
-  claim result.log == log
+  claim identical(result.log, log)
 
   var graph = Graph.of(log)
   runs = graph.tracks.map(track => track.run)
@@ -138,7 +138,7 @@ pub fn Dating.verdict(self, at: Stamp) -> Verdict {
   // A range is about this stamp, under the log's limits, and cites only the log's notes.
   claim if result is :dated(range) {
     range.at == at
-      and range.limits == @log.limits
+      and identical(range.limits, @log.limits)
       and all_from(@log, range.earliest_chain)
       and all_from(@log, range.latest_chain)
   }

@@ -64,7 +64,7 @@ pub spec fn is_disputed(log: Logbook, run: Run) -> Bool {
 // encounters between those runs.
 pub spec fn Disagreement.is_shown_by(self, log: Logbook) -> Bool {
   links = @contradiction.links
-  @contradiction.limits == log.limits
+  identical(@contradiction.limits, log.limits)
     and all_from(log, links)
     and any there in links, back in links {
       leads(log, there, @lower, @higher)

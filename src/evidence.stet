@@ -41,7 +41,7 @@ pub fn DateRange.of(
 ) -> DateRange? {
   claim if result is some(range) {
     range.at == at
-      and range.limits == limits
+      and identical(range.limits, limits)
       and range.earliest_chain == old earliest_chain
       and range.latest_chain == old latest_chain
   }
@@ -69,7 +69,7 @@ pub type Contradiction {
   claim @links.size > 0 and joins(@links, @links[0].start(), @links[0].start())
 
 pub fn Contradiction.of(take links: List<Link>, limits: Limits) -> Contradiction? {
-  claim if result is some(found) { found.links == old links and found.limits == limits }
+  claim if result is some(found) { found.links == old links and identical(found.limits, limits) }
 
   start = (try links.first()).start()
   total = try total_bound(links, start, start, limits)

@@ -22,7 +22,7 @@ pub type Graph {
   pub readonly note_edges: List<Edge> = [],
 }
   // It holds nothing that isn't in the log.
-  claim @limits == @log.limits
+  claim identical(@limits, @log.limits)
   claim every stamp in @stamps { names(@log, stamp) }
   claim every edge in @note_edges { is_from(@log, edge.link) }
 
@@ -33,7 +33,7 @@ pub type Graph {
   }
 
 pub fn Graph.of(log: Logbook) -> Graph {
-  claim result.log == log
+  claim identical(result.log, log)
 
   stamps = sorted_stamps(log)
   drifts = stamps.map(stamp => log.limits.drift_of(stamp.run))
@@ -160,7 +160,7 @@ pub spec fn Graph.avoids(self, run: Run) -> Bool {
 
 // Cuts these runs off, so that no chain passes through them. Nodes keep their numbers.
 pub fn Graph.set_aside(edit self, runs: Set<Run>) {
-  claim @log == old @log
+  claim identical(@log, old @log)
   claim every run in runs { @avoids(run) }
 
   @tracks.retain(track => not runs.has(track.run))

@@ -1,4 +1,5 @@
 // What loggers write down, and the limits that their hardware is stated to keep.
+import ./truth { drift_limit }
 
 pub type LoggerId = u32
 
@@ -79,5 +80,7 @@ pub fn Limits.clock_of(self, run: Run) -> CitedDrift? {
 }
 
 pub fn Limits.drift_of(self, run: Run) -> DriftPpm {
+  claim result == drift_limit(self, run)
+
   @clock_of(run)?.drift_ppm else @defaults.drift_ppm
 }
