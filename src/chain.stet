@@ -2,9 +2,10 @@
 // so a chain's links add up to a bound on its two ends. Bounds are in picoseconds, since a tick's
 // length is rounded before it's multiplied, and a microsecond a tick comes to 30 seconds a year.
 import ./logbook { CitedNote }
-import ./records { Counter, Defaults, DriftPpm, Fix, Limits, Note, Run, Stamp }
+import ./records { ClockOwner, Counter, Defaults, DriftPpm, Fix, Limits, Note, Run, Stamp }
 import ./truth {
   History, all_hold, drift_limit, holds, is_true, is_within_drift, joins, shows, tick_time, time_of,
+  touches,
 }
 
 // The start of 1970, or the instant when a run's counter reached a value.
@@ -180,6 +181,17 @@ pub fn Link.bound_with(self, drift_ppm: DriftPpm, defaults: Defaults) -> i128 {
     }
     :reboot(_) => 0
   }
+}
+
+// Adding, changing or removing a clock line changes no bound but those in the runs that it names.
+pub proof fn clock_line_is_local(a: Limits, b: Limits, owner: ClockOwner, link: Link) {
+  require a.defaults == b.defaults
+  require every other: ClockOwner { other == owner or a.clocks.get(other) == b.clocks.get(other) }
+  require every run: Run {
+    if touches(link, run) { owner != :run(run) and owner != :logger(run.logger) }
+  }
+
+  claim link.bound(a) == link.bound(b)
 }
 
 // The most by which `end` can follow `start`, or none unless the links lead from one to the other.

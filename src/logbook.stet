@@ -32,17 +32,27 @@ pub BadLine is Shown {
 
 spec fn limits_on(line: Str) -> Defaults? { parse_limits(line.words().list()) }
 
+spec fn clock_on(line: Str) -> (ClockOwner, DriftPpm)? { parse_clock(line.words().list()) }
+
 spec fn record_on(line: Str) -> Record? {
   parse_record(line.words().list()) catch _ { none }
 }
 
+// If the line gives a clock a limit, the clock has it, by that line or an earlier one.
+spec fn Logbook.has_clock(self, number: Int, line: Str) -> Bool {
+  (owner, drift_ppm) = clock_on(line) else return true
+  @limits.clocks.get(owner) is some(cited) and cited.drift_ppm == drift_ppm and cited.line <= number
+}
+
 // Whatever the line says is in the log.
 spec fn Logbook.has_line(self, number: Int, line: Str) -> Bool {
-  (limits_on(line) is none or limits_on(line) == @limits.defaults) and match record_on(line) {
-    some(:reading(reading)) => @readings.has(reading)
-    some(:note(note)) => any cited in @notes { cited.line == number and cited.note == note }
-    none => true
-  }
+  @has_clock(number, line)
+    and (limits_on(line) is none or limits_on(line) == @limits.defaults)
+    and match record_on(line) {
+      some(:reading(reading)) => @readings.has(reading)
+      some(:note(note)) => any cited in @notes { cited.line == number and cited.note == note }
+      none => true
+    }
 }
 
 pub fn parse(text: Str) -> Logbook {
@@ -59,6 +69,13 @@ pub fn parse(text: Str) -> Logbook {
     }
   }
 
+  // A clock has a limit of its own only by a line that gives it that limit.
+  claim if succeeds {
+    every owner, cited in result.limits.clocks {
+      1 <= cited.line <= rows.size and clock_on(rows[cited.line - 1]) == (owner, cited.drift_ppm)
+    }
+  }
+
   // Every line that's read is whole.
   claim if succeeds { text.ends_with("\n") }
 
@@ -71,11 +88,25 @@ pub fn parse(text: Str) -> Logbook {
   var logbook: Logbook? = none
   for index, line in lines {
     invariant index < lines.size or logbook is none or text.ends_with("\n")
+    invariant if logbook is some(started) {
+      every cited in started.notes {
+        1 <= cited.line <= index and record_on(lines[cited.line - 1]) == Record.note(cited.note)
+      }
+    }
+
+    invariant if logbook is some(started) {
+      every owner, cited in started.limits.clocks {
+        1 <= cited.line <= index and clock_on(lines[cited.line - 1]) == (owner, cited.drift_ppm)
+      }
+    }
+
     invariant every done in 0..index {
       if logbook is some(started) {
         started.has_line(done + 1, lines[done])
       } else {
-        limits_on(lines[done]) is none and record_on(lines[done]) is none
+        limits_on(lines[done]) is none
+          and clock_on(lines[done]) is none
+          and record_on(lines[done]) is none
       }
     }
 
