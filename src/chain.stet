@@ -89,6 +89,15 @@ pub fn most_elapsed(ticks: Int, drift_ppm: DriftPpm) -> i128 {
   i128(ticks) * if ticks >= 0 { longest_tick(drift_ppm) } else { shortest_tick(drift_ppm) }
 }
 
+pub proof fn looser_allows_more(ticks: Int, tighter: DriftPpm, looser: DriftPpm) {
+  require tighter <= looser and -(1 << 32) < ticks < (1 << 32)
+  claim longest_tick(tighter) <= longest_tick(looser)
+  claim most_elapsed(ticks, tighter) <= most_elapsed(ticks, looser)
+
+  prove shortest_tick(looser) <= shortest_tick(tighter)
+  prove longest_tick(tighter) <= longest_tick(looser)
+}
+
 // Stating this for plain numbers keeps the search for the next proof short.
 proof fn ticks_take_time(drift_ppm: DriftPpm, ticks: Int, micros: Int) {
   require ticks >= 0 and is_within_drift(drift_ppm, ticks, micros)

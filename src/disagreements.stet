@@ -1,5 +1,5 @@
 // Two runs disagree if some two encounters between them can't both be true.
-import ./chain { Link, leading_to, longest_tick, most_elapsed, shortest_tick }
+import ./chain { Link, leading_to, longest_tick, looser_allows_more, most_elapsed, shortest_tick }
 import ./corners { Corner, find_below }
 import ./evidence { Contradiction }
 import ./logbook { CitedNote, Logbook }
@@ -10,6 +10,10 @@ import ./truth { all_from, drift_limit, is_from, lies_in }
 pub data Disagreement { lower: Run, higher: Run, contradiction: Contradiction, trips: Trips }
 
 pub spec fn Disagreement.runs(self) -> (Run, Run) { (@lower, @higher) }
+
+spec fn is_encounter(link: Link) -> Bool {
+  link is :forward(cited) | :backward(cited) and cited.note is :encounter(_)
+}
 
 // The link is one of the log's encounters, taken from one of its runs to the other.
 spec fn leads(log: Logbook, link: Link, from: Run, to: Run) -> Bool {
@@ -53,6 +57,14 @@ pub spec fn disagree(log: Logbook, a: Run, b: Run) -> Bool {
   }
 }
 
+// They would disagree if the first had this limit, and the second kept its own.
+pub spec fn would_disagree(log: Logbook, a: Run, home_ppm: DriftPpm, b: Run) -> Bool {
+  limits = TripLimits { ..TripLimits.of(log.limits, a, b), home_ppm }
+  any there: Link, back: Link {
+    leads(log, there, a, b) and leads(log, back, b, a) and clash(there, back, limits)
+  }
+}
+
 // The run disagrees with runs of two other loggers.
 pub spec fn is_disputed(log: Logbook, run: Run) -> Bool {
   any a: Run, b: Run {
@@ -93,21 +105,42 @@ pub type Trips {
   outward: List<Link>,
   homeward: List<Link>,
 } where home.logger != away.logger
+  claim every link in @outward + @homeward { is_encounter(link) }
+
+pub spec fn Trips.are_from(self, log: Logbook) -> Bool {
+  @limits == TripLimits.of(log.limits, @home, @away)
+    and (every link: Link { @outward.has(link) == leads(log, link, @home, @away) })
+    and every link: Link { @homeward.has(link) == leads(log, link, @away, @home) }
+}
+
+pub spec fn Disagreement.has_trips(self, log: Logbook) -> Bool {
+  @trips.home == @lower and @trips.away == @higher and @trips.are_from(log)
+}
 
 // The same encounters, as the other run sees them.
 pub fn Trips.reversed(self) -> Trips {
+  claim result.home == @away and result.away == @home
+  claim every log: Logbook {
+    if @are_from(log) { result.are_from(log) }
+  }
+
   limits = TripLimits { ..@limits, home_ppm: @limits.away_ppm, away_ppm: @limits.home_ppm }
   Trips { home: @away, away: @home, limits, outward: @homeward, homeward: @outward }
 }
 
 // Whether the runs would disagree if the one at home had this limit.
 pub fn Trips.would_clash(self, home_ppm: DriftPpm) -> Bool {
+  claim every log: Logbook {
+    if @are_from(log) { result == would_disagree(log, @home, home_ppm, @away) }
+  }
+
   find_clash(@outward, @homeward, TripLimits { ..@limits, home_ppm }) is not none
 }
 
 // Gives each pair of runs that disagree once, in order.
 pub fn find_all(log: Logbook) -> List<Disagreement> {
   claim every pair in result { pair.is_shown_by(log) }
+  claim every pair in result { pair.has_trips(log) }
   claim lists_all(result, log)
   claim every pair in result { pair.lower <= pair.higher }
   claim every i in 1..result.size { result[i - 1].runs() < result[i].runs() }
@@ -153,6 +186,7 @@ fn find_between(lower: Run, higher: Run, notes: [CitedNote], log: Logbook) -> Di
     pair.lower == lower and pair.higher == higher and pair.is_shown_by(log)
   }
 
+  claim if result is some(pair) { pair.has_trips(log) }
   claim if disagree(log, lower, higher) { result is not none }
 
   outward = notes.map(cited => leaving(lower, cited))
@@ -246,7 +280,11 @@ fn stamps_of(link: Link) -> (Stamp, Stamp) {
 // chosen, each link has its own share of that total, and a corner holds its share for each choice.
 // Both being longest needs no trying: if that total were the greatest, it would be positive.
 fn find_clash(outward: [Link], homeward: [Link], limits: TripLimits) -> (Link, Link)? {
-  claim if result is some((there, back)) { outward.has(there) and homeward.has(back) }
+  proved require every link in outward + homeward { is_encounter(link) }
+  claim if result is some((there, back)) {
+    outward.has(there) and homeward.has(back) and clash(there, back, limits)
+  }
+
   claim if result is none {
     every there in outward, back in homeward { not clash(there, back, limits) }
   }
@@ -260,6 +298,7 @@ fn find_clash(outward: [Link], homeward: [Link], limits: TripLimits) -> (Link, L
   }
 
   (there, back) = try find_below(lows, highs)
+  proof below_is_clash(outward[there], homeward[back], limits)
   (outward[there], homeward[back])
 }
 
@@ -301,6 +340,13 @@ proof fn clash_is_below(there: Link, back: Link, limits: TripLimits) {
   }
 }
 
+proof fn below_is_clash(there: Link, back: Link, limits: TripLimits) {
+  require is_encounter(there) and is_encounter(back)
+  claim if low_corner(there, limits).is_below(high_corner(back, limits)) {
+    clash(there, back, limits)
+  }
+}
+
 proof fn shares_add_up(
   there: Link,
   back: Link,
@@ -326,4 +372,29 @@ proof fn shares_add_up(
 fn head_start(link: Link, start_tick: Int, end_tick: Int) -> i128 {
   (start, end) = stamps_of(link)
   i128(start.counter) * start_tick - i128(end.counter) * end_tick
+}
+
+// A looser limit never makes two runs disagree.
+pub proof fn tighter_still_disagrees(
+  log: Logbook,
+  a: Run,
+  b: Run,
+  tighter: DriftPpm,
+  looser: DriftPpm,
+) {
+  require tighter <= looser
+  claim if would_disagree(log, a, looser, b) { would_disagree(log, a, tighter, b) }
+
+  limits = TripLimits { ..TripLimits.of(log.limits, a, b), home_ppm: looser }
+  prove every there: Link, back: Link {
+    if is_encounter(there) and clash(there, back, limits) {
+      clash(there, back, TripLimits { ..limits, home_ppm: tighter })
+    }
+  } by {
+    looser_allows_more(
+      Int(stamps_of(there).0.counter) - Int(stamps_of(back).1.counter),
+      tighter,
+      looser,
+    )
+  }
 }

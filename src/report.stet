@@ -15,6 +15,8 @@ const caution =
 
 // Writes a line at a time, since a season's report can be far larger than its log.
 pub fn write(log: Logbook, dating: Dating, add: fn([u8]) fails io.Error) {
+  proved require identical(dating.log, log)
+
   undated = Set.of(dating.runs.filter(run => dating.verdict(run.at(0)) is not :dated(_)))
   dated_readings = log.readings.count(reading => not undated.has(reading.at.run))
   add("Readings dated: {dated_readings} of {log.readings.size}\n")
