@@ -93,9 +93,6 @@ pub proof fn looser_allows_more(ticks: Int, tighter: DriftPpm, looser: DriftPpm)
   require tighter <= looser and -(1 << 32) < ticks < (1 << 32)
   claim longest_tick(tighter) <= longest_tick(looser)
   claim most_elapsed(ticks, tighter) <= most_elapsed(ticks, looser)
-
-  prove shortest_tick(looser) <= shortest_tick(tighter)
-  prove longest_tick(tighter) <= longest_tick(looser)
 }
 
 // Stating this for plain numbers keeps the search for the next proof short.

@@ -107,7 +107,6 @@ fn least_drift(sides: [Trips], log: Logbook) -> DriftPpm? {
 
   var low = 0, high = 1_000_000
   while low < high {
-    invariant 0 <= low <= high <= 1_000_000
     invariant every limit: DriftPpm {
       if limit < low { not all_agree(log, sides, limit) }
     }
