@@ -11,11 +11,13 @@ reading a date range with the chain that supports it.
     tmp/hindsight explain examples/ridge.log 3/1@0   # one reading's chains, step by step
     tmp/hindsight trial --seed 7                     # simulate, date, and compare with the truth
     tmp/hindsight trial --bad-clocks 1 --false-fixes 10
+    tmp/hindsight trial --bad-clocks 3 --state-clocks
 
 `simulate --help` lists the options, and `-` reads a log from standard input. The exit code is 1 if
 notes contradict each other, or a trial has a range that misses or a reading that's lost. It's 2 for
 bad input. A hundred loggers' year, of 700,000 readings, is dated in a few seconds, even if its runs
-last all year. With no fixes or with false ones, it can take fifteen.
+last all year, ten clocks are bad, or every run has a clock line. With no fixes, with false ones, or
+with limits that differ widely from run to run, it can take twenty.
 
 A large forest falls behind when about 70% of packets are lost. With `--loggers 100 --loss 70`, 80% of
 the readings are still in the forest when the season ends. At `--loss 60` it's 2%.
@@ -33,6 +35,17 @@ A *run* lasts from a boot until the power fails. The *stamp* `2/1@600` means log
 
 The limits say how far a clock's rate may stray, how long a beacon may take to be heard, and how far
 off a fix may be. The records after them may come in any order.
+
+A logger, a run or a fix may have a limit of its own, looser or tighter than the log's:
+
+    clock 7 drift_ppm=20000
+    clock 7/3 drift_ppm=5
+    fix 7/3@5400 2027-03-05T12:00:00Z error_ms=60000
+
+A run's limit is its own line's, or else its logger's, or else the log's, and is from 0 to 999999.
+Clock lines may come anywhere after the limits, and may be repeated but not changed. Contradictions
+and `explain` cite them at each step of that clock. `error_ms`, from 0 to 4294967295, replaces
+`fix_error_ms` for its line alone, so a time from a wristwatch can go in as a fix.
 
 Every line has to end with a newline, so that a log that's cut off inside a line is refused. A cut
 between lines can't be seen.
@@ -65,18 +78,50 @@ contradicts it. A bad clock that only one logger disputes may be dated, and a lo
 run that's set aside isn't reported. In `trial --bad-clocks 1`, over seeds 0 to 99, 120 of 2.8 million
 readings miss their true times, and 20% get no date.
 
+## Finding a bad clock
+    tmp/hindsight simulate --bad-clocks 1 > tmp/season.log
+    tmp/hindsight date tmp/season.log
+
+That dates only 22,463 of 27,589 readings. After the pairs that disagree, it lists their loggers:
+
+    Clocks to check
+      logger 7  disagrees with 3 of 3 met  needs at least drift_ppm=10148
+      logger 3  disagrees with 1 of 2 met  needs at least drift_ppm=10046
+      logger 11  disagrees with 1 of 2 met  needs at least drift_ppm=10042
+      logger 6  disagrees with 1 of 4 met  needs at least drift_ppm=10046
+
+**Good neighbors are listed too,** since a pair doesn't show which of its clocks is wrong. Start at
+the top: logger 7 disagrees with every logger that it met, and the others only with logger 7.
+
+**The number is only a floor.** It's the least that would make the logger's pairs agree, if the other
+loggers kept their limits. The clock may be worse (this one really needs 10152), and under a limit
+that it doesn't keep, dates can be wrong with no contradiction. So state a generous limit:
+
+    echo 'clock 7 drift_ppm=20000' >> tmp/season.log
+    tmp/hindsight date tmp/season.log
+
+Now 27,553 readings are dated, and the list is gone. If it isn't, go on with the logger that's now at
+the top. If a logger or its run already has a clock line, edit that line. `no drift limit is enough`
+means that this clock's drift can't explain its pairs, so look at the other logger, and at the lines
+that the pairs cite.
+
+With `--state-clocks`, `simulate` and `trial` end the log with the least limit that each bad clock
+really keeps. They exit with 2 if that's above 999999.
+
 ## How far to trust it
 ### Proved of the dates
 "True" is as [src/truth.stet](src/truth.stet) defines it, in whole microseconds.
-- If a log's notes are true and its clocks keep its drift limit, the true time is inside each range.
-  It's enough that the notes and clocks on that range's own chains are. That holds however long the
-  power was off between boots.
+- If each note is true within its own error, and each clock keeps its own limit, the true time is
+  inside each range. It's enough that the notes and clocks on that range's own chains do. That holds
+  however long the power was off between boots.
 - A log whose notes, clocks and order of boots could all be right has no contradiction. The notes,
   clocks and boot order on a contradiction's chain can't all be right.
 - Ranges and contradictions use the limits that the log states. Rounding allows a clock less than
   10 ms more than its drift limit, however long it runs. Each note that they cite is in the log, on
   the line that they give.
-- Both ends of every range come from an unbroken chain that starts at a satellite fix. It passes
+- A run's limit is its own line's, or else its logger's, or else the log's. A clock line changes the
+  bound of no step of a chain, except in the runs that it names.
+- Both ends of every range come from an unbroken chain that starts at a fix. It passes
   from one run to another only by a note, so two boots are never taken for one run.
 - No range's chain passes through a run that's on a contradiction's chain. Each stamp of such a run,
   and no other, is referred to the first contradiction that its run is in.
@@ -87,11 +132,15 @@ readings miss their true times, and 20% get no date.
   chain passes through it.
 - Any other stamp is called unanchored only if no chain of the log's notes reaches it from a fix
   without passing through such a run.
-- Reading a log leaves out no reading or note, and every stamp in it can be looked up. A log is
-  only read if it ends with a newline.
+- The clocks to check are just the loggers in the listed pairs. Under the limit that's given, or any
+  higher, no two encounters' bounds clash in that logger's pairs, and under any lower some do. No
+  limit is given just when even 999999 leaves a clash.
+- Reading a log leaves out no reading, note or clock line, and every stamp in it can be looked up. A
+  clock's own limit is kept with the first line that states it. A log is only read if it ends with a
+  newline, and gives no logger or run two different limits.
 
-These proofs stop at the log's lines on one side, and at each stamp's verdict and the list of pairs
-on the other. What the words of one line mean, and all that's printed, are only tested.
+These proofs stop at the log's lines on one side, and at each stamp's verdict and the lists of pairs
+and clocks on the other. What the words of one line mean, and all that's printed, are only tested.
 
 They also cover only the calls that return, and lean on these checks, which are made on every call.
 If one fails, the program panics and gives no date.
@@ -115,9 +164,10 @@ fails between a logger's steps. It doesn't say that a record ever arrives.
   run, which sets no other run aside. It's compared with a slow model, on generated logs of six runs.
   It also ends, and passes the checks above.
 - An encounter's bounds are no looser than the limits and a whole tick at each end call for, so that
-  no disagreement hides in them.
-- A season with false fixes, bad clocks, no fixes or year-long runs takes at most six times as long as
-  a clean one.
+  no disagreement hides in them. Nor are a fix's looser than its own error and its tick.
+- How many loggers each clock to check has met and disagrees with, and that list's order.
+- A season with false fixes, bad clocks, no fixes, year-long runs or a clock line for every run takes
+  at most six times as long as a clean one. Those lines' limits are within 20 ppm of each other.
 - What `date` and `explain` print. For those logs, the tests read the text back, follow each chain,
   contradiction and listed pair by its line numbers, and compare every date and count with the model.
   They check that every reading is there, in order. For simulated seasons, they compare the printed
@@ -125,7 +175,8 @@ fails between a logger's steps. It doesn't say that a record ever arrives.
 - How a line's stamps, times and limits are read, and which lines are refused.
 - Loggers take their readings and notes when they should, and every record reaches the station once
   the radio works.
-- The simulator, and `trial`, which fails on a range that misses or a reading that's lost.
+- The simulator, and `trial`, which fails on a range that misses or a reading that's lost. With
+  `--state-clocks`, bad clocks give no contradiction and no miss.
 
 ## The code
 | In src/ | |
@@ -135,6 +186,6 @@ fails between a logger's steps. It doesn't say that a record ever arrives.
 | forest, crystal, trial | the simulated network, power and clocks, and marking against them |
 | records, logbook | what's recorded, and the log's text |
 | graph, search, anchors, contradictions, dating | finding chains |
-| disagreements, corners | finding the runs whose encounters disagree |
+| disagreements, corners, checklist | finding the runs whose encounters disagree, and the clocks to check |
 | chain, evidence, truth | the proved arithmetic that turns chains into dates |
 | report, explanation, main | the command |
