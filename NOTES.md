@@ -1,11 +1,14 @@
 # Notes
 
 ## Open questions about the spec
-None.
+- **Should the table disarm a value that looks like a formula?** A value can be any word, and a
+  spreadsheet may run one such as `=1+1`. The ticket says that `value` is the reading's value, so it's
+  written unchanged, and README.md warns of it. A `'` before it would stop that, but would change the
+  value for other programs.
 
 ## Rules that must always hold
 1. If each clock keeps its own limit, and each note is true within its own error, my reading's true
-   time is inside its range.
+   time is inside its range, and within `plus_minus_s` of its `time` in the table.
 2. Two boots of a logger are never treated as one run.
 3. A run that no chain of notes ties to a satellite fix gets no date.
 4. If the notes can't all be true, a contradiction is reported with its chain, and no date rests on
@@ -14,6 +17,7 @@ None.
    other pair is. A run that two other loggers dispute is never dated, and never helps to date another.
 5. Notes that could all be true, under those limits and errors, are never called contradictory.
 6. Every reading in the log is in the report, with a range and its chains, or the reason it has none.
+   It has one row in the table too, in the same order, from which a CSV reader gets its value unchanged.
 7. Nothing that a logger records is lost on the way to the station, whatever the radio or the power does.
 8. A log that's cut off inside a line is refused, and gives no date.
 9. A run's drift limit is its own clock line's, or else its logger's, or else the log's. A clock line
@@ -41,7 +45,8 @@ None.
 - The contradictions that are added for disputed runs come after all the others. Each is made of the
   two lines of the first listed pair that its run is in.
 - Ranges are rounded outward to whole seconds. A bound beyond the calendar prints as
-  `before-year-0` or `after-year-9999`.
+  `before-year-0` or `after-year-9999`. So does a `time` in the table. That and `plus_minus_s` are
+  worked out from the real bounds, even those beyond the calendar.
 - A reading's value is any one word with no control characters. A repeated reading is reported again.
 - Blank lines and lines that start with `#` are skipped. The limits may be repeated but not changed.
 - A clock line governs a run that's only heard by others, too. It's cited even if it gives the limit
