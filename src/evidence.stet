@@ -57,6 +57,15 @@ pub fn DateRange.of(
 
 fn crosses_reboot(links: [Link]) -> Bool { links.any(link => link is :reboot(_)) }
 
+// In seconds, with the middle counted from 1970.
+pub data ErrorBar { middle: i128, plus_minus: i128 }
+
+// Half an odd width is rounded up, or the bar would leave out the range's last second.
+pub fn DateRange.error_bar(self) -> ErrorBar {
+  middle = (@earliest + @latest).floor_div(2)
+  ErrorBar { middle, plus_minus: @latest - middle }
+}
+
 // A chain that leads back to its start, and has that instant come before itself.
 pub type Contradiction {
   pub readonly limits: ProofOnly<Limits>,

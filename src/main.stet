@@ -8,14 +8,19 @@ import ./forest { Plan }
 import ./logbook { Logbook }
 import ./records { Stamp }
 import ./report
+import ./spreadsheet
 import ./trial { Score }
 
 // Dates the readings of loggers whose clocks restart at every boot.
 type Command =
   | simulate(Plan)  // run a season in a simulated forest, and print the station's log
-  | date(log: cli.FileOrDash)  // give each reading in a station's log a date range
+  | date(log: cli.FileOrDash, DateOptions)  // give each reading in a station's log a date range
   | explain(log: cli.FileOrDash, stamp: Text)  // spell out the chains of a stamp, such as 3/1@0
   | trial(Plan)  // simulate, date, and compare with the true times
+
+data DateOptions {
+  csv: Bool,  // print the readings as a CSV table, in place of the report
+}
 
 Command is cli.Cli
 
@@ -54,10 +59,15 @@ fn simulate(plan: Plan) -> u8 {
   0
 }
 
-fn date(file: cli.FileOrDash) -> u8 {
+fn date(file: cli.FileOrDash, options: DateOptions) -> u8 {
   log = read_logbook(file)
   dating = Dating.of(log)
-  io.with_stdout(add => report.write(log, dating, add))
+  if options.csv {
+    io.with_stdout(add => spreadsheet.write(log, dating, add))
+  } else {
+    io.with_stdout(add => report.write(log, dating, add))
+  }
+
   exit_code(dating)
 }
 
@@ -78,7 +88,7 @@ fn run_trial(plan: Plan) -> u8 {
 fn run(command: Command) -> u8 {
   match command {
     :simulate(plan) => simulate(plan)
-    :date(file) => date(file)
+    :date(file, options) => date(file, options)
     :explain(file, stamp) => explain(file, stamp)
     :trial(plan) => run_trial(plan)
   }

@@ -749,3 +749,135 @@ test "--state-clocks is refused only if a bad clock needs more than 999999" with
       and refused.stderr.contains("above 999999")
   })
 }
+
+test "--csv prints a table in place of the report" with scenarios {
+  command = each("date --csv ridge.log", "date ridge.log --csv")
+  expected = """
+    logger,boot,counter,value,time,plus_minus_s,status,chains
+    3,1,0,23.9,2027-03-03T09:10:30Z,13,dated,5>4>3
+    3,2,0,24.6,,,unanchored,
+    5,1,0,22.1,,,contradiction 1,
+
+    """
+  with_tool(() => {
+    expect run_command(command) == CommandResult { exit_code: 1, stdout: expected }
+  })
+}
+
+test "a table with no readings still has its header" with scenarios {
+  log = """
+    limits drift_ppm=50 delay_ms=200 fix_error_ms=100
+    fix 1/1@0 2027-03-05T12:00:00Z
+
+    """
+  with_tool(() => {
+    expect run_command("date - --csv", input: log)
+      == CommandResult { stdout: "logger,boot,counter,value,time,plus_minus_s,status,chains\n" }
+  })
+}
+
+test "the table keeps the readings' order, repeats and spelling" with scenarios {
+  log = """
+    limits drift_ppm=50 delay_ms=200 fix_error_ms=100
+    # out of order, with a repeat
+    reading 10/2@3700 -1.50
+    reading 2/1@5 wet
+    reading 10/2@40 007
+    reading 10/2@3700 -1.50
+    fix 10/2@100 2027-03-05T23:00:00Z
+
+    """
+  expected = """
+    logger,boot,counter,value,time,plus_minus_s,status,chains
+    10,2,3700,-1.50,2027-03-06T00:00:00Z,2,dated,7
+    2,1,5,wet,,,unanchored,
+    10,2,40,007,2027-03-05T22:59:00Z,2,dated,7
+    10,2,3700,-1.50,2027-03-06T00:00:00Z,2,dated,7
+
+    """
+  with_tool(() => {
+    expect run_command("date --csv -", input: log) == CommandResult { stdout: expected }
+  })
+}
+
+test "a row has both of its chains" with scenarios {
+  log = """
+    limits drift_ppm=50 delay_ms=200 fix_error_ms=100
+    fix 1/1@0 2027-03-01T00:00:00Z
+    fix 1/1@864000 2027-03-11T00:00:20Z
+    reading 1/1@432000 21.5
+
+    """
+  expected = """
+    logger,boot,counter,value,time,plus_minus_s,status,chains
+    1,1,432000,21.5,2027-03-06T00:00:10Z,13,dated,3 and 2
+
+    """
+  with_tool(() => {
+    expect run_command("date --csv -", input: log) == CommandResult { stdout: expected }
+  })
+}
+
+test "an error bar allows for a clock's own limit and a fix's own error" with scenarios {
+  log = """
+    limits drift_ppm=50 delay_ms=200 fix_error_ms=100
+    reading 7/3@1830 18.0
+    reading 7/3@5400 18.4
+    fix 7/3@5400 2027-03-05T12:00:00Z error_ms=60000
+    clock 7 drift_ppm=20000
+
+    """
+  expected = """
+    logger,boot,counter,value,time,plus_minus_s,status,chains
+    7,3,1830,18.0,2027-03-05T11:00:29Z,133,dated,4
+    7,3,5400,18.4,2027-03-05T12:00:00Z,62,dated,4
+
+    """
+  with_tool(() => {
+    expect run_command("date --csv -", input: log) == CommandResult { stdout: expected }
+  })
+}
+
+test "a contradiction empties only its own runs' rows" with scenarios {
+  log = """
+    limits drift_ppm=50 delay_ms=200 fix_error_ms=100
+    fix 1/1@0 2027-03-01T00:00:00Z
+    encounter 1/1@100 heard 7/1@0
+    encounter 1/1@100100 heard 7/1@101000
+    reading 7/1@3600 20.2
+    fix 2/1@0 2027-03-02T00:00:00Z
+    reading 2/1@3600 19.7
+
+    """
+  expected = """
+    logger,boot,counter,value,time,plus_minus_s,status,chains
+    7,1,3600,20.2,,,contradiction 1,
+    2,1,3600,19.7,2027-03-02T01:00:00Z,2,dated,6
+
+    """
+  with_tool(() => {
+    expect run_command("date --csv -", input: log)
+      == CommandResult { exit_code: 1, stdout: expected }
+  })
+}
+
+test "a log that's refused gets no table or header" with scenarios {
+  log = """
+    limits drift_ppm=50 delay_ms=200 fix_error_ms=100
+    fix 1/1@0 2027-03-01T00:00:00Z
+    reading 1/1@0 20.1
+    reading 1/1@3600 2
+    """
+  with_tool(() => {
+    expect run_command("date --csv -", input: log) == cut_off_at(4)
+    expect run_command("date --csv x") == refusal("\"x\": no such file or folder")
+  })
+}
+
+test "only date takes --csv, and its help says so" with scenarios {
+  other = each("trial", "simulate", "explain ridge.log 3/1@0")
+  with_tool(() => {
+    expect run_command("{other} --csv") == refusal("unknown option --csv (see --help)")
+    expect run_command("date --help").stdout.contains("--csv")
+  })
+}

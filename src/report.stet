@@ -4,7 +4,7 @@ import time
 import ./chain { Link, cited_lines, picos_per_micro }
 import ./checklist { ClockToCheck, clocks_to_check }
 import ./dating { Dating, Verdict }
-import ./evidence { Contradiction }
+import ./evidence { Contradiction, DateRange }
 import ./logbook { Logbook, format_note }
 import ./records { Limits }
 
@@ -71,17 +71,20 @@ pub fn describe_verdict(verdict: Verdict) -> Text {
   match verdict {
     :dated(range) => {
       dates = "{format_date(range.earliest)} to {format_date(range.latest)}"
-      earliest = format_lines(range.earliest_chain.reversed())
-      latest = format_lines(range.latest_chain)
-      if earliest == latest {
-        "{dates}  chain {latest}"
-      } else {
-        "{dates}  chains {earliest} and {latest}"
-      }
+      chains = format_chains(range)
+      label = if chains.size == 1 { "chain" } else { "chains" }
+      "{dates}  {label} {chains.join(" and ")}"
     }
     :unanchored => "no date: no usable chain of notes reaches a satellite fix"
     :contradicted(number) => "no date: its run is in contradiction {number}"
   }
+}
+
+// The earliest time's chain and then the latest's, or just one if they cite the same lines.
+pub fn format_chains(range: DateRange) -> List<Text> {
+  earliest = format_lines(range.earliest_chain.reversed())
+  latest = format_lines(range.latest_chain)
+  if earliest == latest { [latest] } else { [earliest, latest] }
 }
 
 fn format_lines(links: [Link]) -> Text { cited_lines(links).map(line => "{line}").join(">") }

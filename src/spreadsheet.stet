@@ -1,0 +1,38 @@
+// The readings as a CSV table, with a time and an error bar for each.
+import csv
+import io
+import ./dating { Dating, Verdict }
+import ./logbook { Logbook }
+import ./records { Reading }
+import ./report { format_chains, format_date }
+
+const header = "logger,boot,counter,value,time,plus_minus_s,status,chains\n"
+
+pub fn write(log: Logbook, dating: Dating, add: fn([u8]) fails io.Error) {
+  proved require identical(dating.log, log)
+
+  add(header)
+
+  // A writer that's for people would alter a value that looks like a formula.
+  var writer = csv.Writer.for_programs(',', line_ending: :lf)
+  for reading in log.readings {
+    writer.write_row(reading_cells(reading) + verdict_cells(dating.verdict(reading.at)))
+    add(writer.take_text())
+  }
+}
+
+fn reading_cells(reading: Reading) -> List<Text> {
+  at = reading.at
+  ["{at.run.logger}", "{at.run.boot}", "{at.counter}", reading.value]
+}
+
+fn verdict_cells(verdict: Verdict) -> List<Text> {
+  match verdict {
+    :dated(range) => {
+      bar = range.error_bar()
+      [format_date(bar.middle), "{bar.plus_minus}", "dated", format_chains(range).join(" and ")]
+    }
+    :unanchored => ["", "", "unanchored", ""]
+    :contradicted(number) => ["", "", "contradiction {number}", ""]
+  }
+}
