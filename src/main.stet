@@ -64,11 +64,18 @@ fn date(file: cli.FileOrDash, options: DateOptions) -> u8 {
   dating = Dating.of(log)
   if options.csv {
     io.with_stdout(add => spreadsheet.write(log, dating, add))
+    warn_of_contradictions(dating.contradictions.size)
   } else {
     io.with_stdout(add => report.write(log, dating, add))
   }
 
   exit_code(dating)
+}
+
+// A contradiction among runs with no readings leaves no sign in the table.
+fn warn_of_contradictions(count: Int) {
+  if count == 0 { return }
+  io.print_error("hindsight: contradictions in this log: {count}; leave out --csv to see them")
 }
 
 fn explain(file: cli.FileOrDash, stamp: Str) -> u8 {

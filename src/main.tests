@@ -750,6 +750,10 @@ test "--state-clocks is refused only if a bad clock needs more than 999999" with
   })
 }
 
+fn table_warning(contradictions: Int) -> Text {
+  "hindsight: contradictions in this log: {contradictions}; leave out --csv to see them\n"
+}
+
 test "--csv prints a table in place of the report" with scenarios {
   command = each("date --csv ridge.log", "date ridge.log --csv")
   expected = """
@@ -760,7 +764,8 @@ test "--csv prints a table in place of the report" with scenarios {
 
     """
   with_tool(() => {
-    expect run_command(command) == CommandResult { exit_code: 1, stdout: expected }
+    expect run_command(command)
+      == CommandResult { exit_code: 1, stdout: expected, stderr: table_warning(1) }
   })
 }
 
@@ -857,7 +862,15 @@ test "a contradiction empties only its own runs' rows" with scenarios {
     """
   with_tool(() => {
     expect run_command("date --csv -", input: log)
-      == CommandResult { exit_code: 1, stdout: expected }
+      == CommandResult { exit_code: 1, stdout: expected, stderr: table_warning(1) }
+  })
+}
+
+test "--csv says why it exits with 1, even if no row shows a contradiction" with scenarios {
+  with_tool(() => {
+    outcome = run_command("date --csv -", input: disputed_log)
+    expect outcome.stdout.lines()[1..] == ["4,1,0,21.5,,,unanchored,"]
+    expect outcome.exit_code == 1 and outcome.stderr == table_warning(3)
   })
 }
 
