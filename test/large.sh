@@ -12,6 +12,12 @@ readings=$(grep -c '^reading ' season.log)
 "$PROGRAM" date season.log > report
 [ "$(grep -c '^  [0-9]*/[0-9]*@' report)" = "$readings" ]
 
+# So has the table, after its header, with the same stamps and values in the same order.
+"$PROGRAM" date --csv season.log > table
+grep '^reading ' season.log > readings
+awk -F , 'NR > 1 { print "reading " $1 "/" $2 "@" $3, $4 }' table | cmp - readings
+grep -qx "Readings dated: $(grep -c ',dated,' table) of $readings" report
+
 last_stamp=$(tail -n 1000 report | awk '/ chains? [0-9]/ { stamp = $1 } END { print stamp }')
 "$PROGRAM" explain season.log "$last_stamp" > explanation
 grep -q ': fix ' explanation

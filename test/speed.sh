@@ -1,11 +1,12 @@
 #!/bin/bash
 # A season with faults, clock lines or no fixes has to be dated about as quickly as a clean one.
+# A table has to take about as long as a report.
 set -eu
 
 # Prints the milliseconds of processor time that it takes to date a log.
 cost_of() {
   local code=0 TIMEFORMAT=%3U
-  { time "$PROGRAM" date "$1" > /dev/null 2> err || code=$?; } 2> seconds
+  { time "$PROGRAM" date "$@" > /dev/null 2> err || code=$?; } 2> seconds
   [ "$code" -le 1 ] || { cat err >&2; exit 1; }
   echo $((10#$(tr -cd 0-9 < seconds)))
 }
@@ -21,6 +22,10 @@ check() {
   echo "$cost ms against $clean_cost ms: $2"
   [ "$cost" -le $((6 * clean_cost)) ] || { echo "  that's too slow"; status=1; }
 }
+
+table_cost=$(cost_of --csv season.log)
+echo "$table_cost ms against $clean_cost ms: the table"
+[ "$table_cost" -le $((3 * clean_cost)) ] || { echo "  that's too slow"; status=1; }
 
 for fixes in "--receivers 0" "--receivers 2" "--receivers 24 --fix-hours 12"; do
   for faults in "" "--false-fixes 10" "--bad-clocks 3" "--false-fixes 50 --bad-clocks 12"; do
