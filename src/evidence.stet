@@ -62,6 +62,13 @@ pub data ErrorBar { middle: i128, plus_minus: i128 }
 
 // Half an odd width is rounded up, or the bar would leave out the range's last second.
 pub fn DateRange.error_bar(self) -> ErrorBar {
+  claim 0 <= @earliest + @latest - 2 * result.middle <= 1
+  claim 0 <= 2 * result.plus_minus - (@latest - @earliest) <= 1
+
+  // The bar never rules out a time that the range allows.
+  claim result.middle - result.plus_minus <= @earliest
+  claim @latest <= result.middle + result.plus_minus
+
   middle = (@earliest + @latest).floor_div(2)
   ErrorBar { middle, plus_minus: @latest - middle }
 }
