@@ -8,6 +8,7 @@ reading a date range with the chain that supports it.
     stet build -o tmp/hindsight
     tmp/hindsight simulate > tmp/season.log          # 12 loggers for 120 days
     tmp/hindsight date tmp/season.log                # ranges, chains and undated runs
+    tmp/hindsight date --csv tmp/season.log          # the readings as a table, for plotting
     tmp/hindsight explain examples/ridge.log 3/1@0   # one reading's chains, step by step
     tmp/hindsight trial --seed 7                     # simulate, date, and compare with the truth
     tmp/hindsight trial --bad-clocks 1 --false-fixes 10
@@ -78,6 +79,24 @@ contradicts it. A bad clock that only one logger disputes may be dated, and a lo
 run that's set aside isn't reported. In `trial --bad-clocks 1`, over seeds 0 to 99, 120 of 2.8 million
 readings miss their true times, and 20% get no date.
 
+## The table
+`date --csv LOG` prints a table in place of the report, and takes about as long. It's ordinary CSV in
+UTF-8, with a newline alone after each line. Its rows are the report's readings, in the same order:
+
+    logger,boot,counter,value,time,plus_minus_s,status,chains
+    3,1,0,23.9,2027-03-03T09:10:30Z,13,dated,5>4>3
+    3,2,0,24.6,,,unanchored,
+    5,1,0,22.1,,,contradiction 1,
+
+`time` is the middle of the range, rounded down to a second. `plus_minus_s` is half its width, rounded
+up, so the error bar covers the whole range. `chains` and a contradiction's number are the report's.
+
+The exit code is the report's too. If the log has contradictions, a line on standard error says how
+many, since they may not show in any row. Leave out `--csv` to see them.
+
+A value is quoted if it has a comma or a quote, and is never altered. A spreadsheet may run one such
+as `=1+1` as a formula, so import that column as text if you don't trust the log.
+
 ## Finding a bad clock
     tmp/hindsight simulate --bad-clocks 1 > tmp/season.log
     tmp/hindsight date tmp/season.log
@@ -114,6 +133,8 @@ really keeps. They exit with 2 if that's above 999999.
 - If each note is true within its own error, and each clock keeps its own limit, the true time is
   inside each range. It's enough that the notes and clocks on that range's own chains do. That holds
   however long the power was off between boots.
+- The error bar that's worked out for a range covers all of it, and at most a second more. Its middle
+  is the range's, rounded down.
 - A log whose notes, clocks and order of boots could all be right has no contradiction. The notes,
   clocks and boot order on a contradiction's chain can't all be right.
 - Ranges and contradictions use the limits that the log states. Rounding allows a clock less than
@@ -139,8 +160,9 @@ really keeps. They exit with 2 if that's above 999999.
   clock's own limit is kept with the first line that states it. A log is only read if it ends with a
   newline, and gives no logger or run two different limits.
 
-These proofs stop at the log's lines on one side, and at each stamp's verdict and the lists of pairs
-and clocks on the other. What the words of one line mean, and all that's printed, are only tested.
+These proofs stop at the log's lines on one side, and at each stamp's verdict and error bar and the
+lists of pairs and clocks on the other. What the words of one line mean, and all that's printed, are
+only tested.
 
 They also cover only the calls that return, and lean on these checks, which are made on every call.
 If one fails, the program panics and gives no date.
@@ -172,6 +194,8 @@ fails between a logger's steps. It doesn't say that a record ever arrives.
   contradiction and listed pair by its line numbers, and compare every date and count with the model.
   They check that every reading is there, in order. For simulated seasons, they compare the printed
   ranges with the true times.
+- What `date --csv` prints. Its rows are compared with the report's for generated logs, and a CSV
+  reader gets each value back.
 - How a line's stamps, times and limits are read, and which lines are refused.
 - Loggers take their readings and notes when they should, and every record reaches the station once
   the radio works.
@@ -188,4 +212,4 @@ fails between a logger's steps. It doesn't say that a record ever arrives.
 | graph, search, anchors, contradictions, dating | finding chains |
 | disagreements, corners, checklist | finding the runs whose encounters disagree, and the clocks to check |
 | chain, evidence, truth | the proved arithmetic that turns chains into dates |
-| report, explanation, main | the command |
+| report, spreadsheet, explanation, main | the command |
