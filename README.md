@@ -129,64 +129,70 @@ really keeps. They exit with 2 if that's above 999999.
 
 ## How far to trust it
 ### Proved of the dates
-"True" is as [src/truth.stet](src/truth.stet) defines it, in whole microseconds.
-- If each note is true within its own error, and each clock keeps its own limit, the true time is
-  inside each range. It's enough that the notes and clocks on that range's own chains do. That holds
-  however long the power was off between boots.
-- The error bar that's worked out for a range covers all of it, and at most a second more. Its middle
-  is the range's, rounded down.
-- A log whose notes, clocks and order of boots could all be right has no contradiction. The notes,
-  clocks and boot order on a contradiction's chain can't all be right.
-- Ranges and contradictions use the limits that the log states. Rounding allows a clock less than
-  10 ms more than its drift limit, however long it runs. Each note that they cite is in the log, on
-  the line that they give.
+A *note* is a fix or an encounter. "True" is as [src/truth.stet](src/truth.stet) defines it, in whole
+microseconds.
+
+Ranges:
+- The true time is inside a range, if the notes on its chains are true within their errors, and the
+  clocks on them keep their limits. That holds however long the power was off between boots.
+- An error bar covers all of its range, and at most a second more. Its middle is the range's, rounded
+  down.
+- Both ends of a range come from an unbroken chain that starts at a fix. Only a note leads from
+  one run to another, so boots with different numbers are never taken for one run.
+- A reading is dated just when a chain reaches it from a fix without touching a run that's set aside.
+  Neither of its range's chains touches such a run.
+
+Contradictions:
+- There are no false alarms. The notes, clock limits and order of boots on a contradiction's chain
+  can't all be right, so a log that could be right has no contradiction.
+- A run is set aside just when it's on a contradiction's chain, and is referred to the first such.
+- Two encounters *clash* if they can't both fit the slack that the program allows them and their
+  clocks. Every pair of runs with a clash is listed once, in order. Each listed pair comes with two
+  of its encounters that can't both be true.
+- A run that clashes with runs of two other loggers is set aside.
+- The clocks to check are just the loggers in the listed pairs. Each one's number is the least limit
+  that ends the clashes in its listed pairs, if all of its runs get that limit and the other loggers
+  keep theirs. `no drift limit is enough` means that even 999999 leaves a clash.
+
+The log:
+- Every reading, note and clock line is read, and every stamp can be looked up. That readings keep
+  their order and their repeats is only tested.
+- A note that a chain cites is on the line that it gives. A clock's limit is cited by its first line.
 - A run's limit is its own line's, or else its logger's, or else the log's. A clock line changes the
-  bound of no step of a chain, except in the runs that it names.
-- Both ends of every range come from an unbroken chain that starts at a fix. It passes
-  from one run to another only by a note, so two boots are never taken for one run.
-- No range's chain passes through a run that's on a contradiction's chain. Each stamp of such a run,
-  and no other, is referred to the first contradiction that its run is in.
-- If the bounds of two encounters and their runs' clocks add up to an impossibility, that pair of runs
-  is listed. No pair is listed twice, they're in order, and each comes with two of the log's
-  encounters between its runs that can't both be true.
-- A run that disagrees in that way with runs of two other loggers is never dated, and no range's
-  chain passes through it.
-- Any other stamp is called unanchored only if no chain of the log's notes reaches it from a fix
-  without passing through such a run.
-- The clocks to check are just the loggers in the listed pairs. Under the limit that's given, or any
-  higher, no two encounters' bounds clash in that logger's pairs, and under any lower some do. No
-  limit is given just when even 999999 leaves a clash.
-- Reading a log leaves out no reading, note or clock line, and every stamp in it can be looked up. A
-  clock's own limit is kept with the first line that states it. A log is only read if it ends with a
-  newline, and gives no logger or run two different limits.
+  slack of a chain's steps only in the runs that it names.
+- A log is refused if it doesn't end with a newline, or gives a logger or a run two different limits.
 
-These proofs stop at the log's lines on one side, and at each stamp's verdict and error bar and the
-lists of pairs and clocks on the other. What the words of one line mean, and all that's printed, are
-only tested.
-
-They also cover only the calls that return, and lean on these checks, which are made on every call.
-If one fails, the program panics and gives no date.
-- The search has to find both chains for each stamp of an anchored run.
-- Each chain has to join up, and a range's can't use the order of boots.
-- A contradiction's chain has to add up to an impossibility, and so do a listed pair's two encounters.
+What these proofs leave out:
+- **They show that the program allows enough slack, and not that it allows no more.** Rounding is
+  proved to add under 10 ms to a clock's step, however long. But it's only tested that ranges are
+  narrow, that a tighter limit takes effect, and that contradictory notes are always noticed.
+- **They take a logger's number and its boot number to name one run.** If a replaced logger or a
+  second season uses them again, the two are read as one run, and may get wrong dates with no warning.
+- **They don't cover text.** What the words of a line mean, and all that's printed, are only tested.
+- **They cover only the calls that return.** Three things are checked on every call: that both chains
+  were found for a reading that should have a date, that each chain joins up and no range uses the
+  order of boots, and that a contradiction or a listed pair really is impossible. If a check fails,
+  the program panics, and any report or table that it had begun is incomplete.
 
 ### Proved of the loggers
 - Booting gives a logger a higher boot number, and keeps its waiting records. Nothing lowers that
   number, and each reading, fix, encounter and beacon carries the current one.
-- Whatever a logger has put in its outbox is at the station, or is still waiting at some logger.
-  That holds for any number of loggers, with reboots, and with packets lost, repeated and reordered.
+- Every record that a logger has stored for sending is at the station, or is still waiting at some
+  logger. That holds with reboots, and with packets lost, repeated and reordered.
 
-That proof is of the real logger and station on the radio of [src/network.stet](src/network.stet),
-and not of the simulated forest. It supposes that no packet is altered or forged, and that the power
-fails between a logger's steps. It doesn't say that a record ever arrives.
+The second proof is of the real logger and station on the radio of [src/network.stet](src/network.stet),
+and not of the simulated forest. It doesn't say that a record ever arrives. It supposes that:
+- a logger's flash never fills up, and neither it nor the station's store is ever wiped
+- the power fails only between a logger's steps
+- no packet is altered or forged
 
 ### Only tested
 - The search notices whenever the notes contradict each other, and finds the narrowest ranges that
-  its bounds allow. It blames no run twice, except in the contradiction that's added for a disputed
+  its slack allows. It blames no run twice, except in the contradiction that's added for a disputed
   run, which sets no other run aside. It's compared with a slow model, on generated logs of six runs.
   It also ends, and passes the checks above.
-- An encounter's bounds are no looser than the limits and a whole tick at each end call for, so that
-  no disagreement hides in them. Nor are a fix's looser than its own error and its tick.
+- An encounter gets no more slack than the limits and a whole tick at each end call for, so that no
+  disagreement hides in it. A fix gets no more than its own error and its tick.
 - How many loggers each clock to check has met and disagrees with, and that list's order.
 - A season with false fixes, bad clocks, no fixes, year-long runs or a clock line for every run takes
   at most six times as long as a clean one. Those lines' limits are within 20 ppm of each other.
