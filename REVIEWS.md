@@ -61,3 +61,65 @@ These look deliberate, but could hurt a user. Each small log begins with
   or a pipe. The table fed back in, a full disk, and `--csv` in each place and on other commands.
 - README.md's walk-through, and its figures for misses and lost packets, which all hold.
 - A hundred loggers' year, whose table takes as long as its report.
+
+## 2027-01-08, a second review, at ed5b118
+One more bug, also of speed. Again no wrong date was found for a log that keeps its limits.
+
+### Bug: a true log with short runs and one fix takes a minute and a half
+The power fails about daily, and the only fix is from the season's second day:
+
+    hindsight simulate --loggers 100 --days 365 --run-hours 12 > all.log
+    awk '!/^fix/ || !n++' all.log > one.log
+    hindsight date one.log > /dev/null
+    hindsight explain one.log 71/1@78300
+
+**The right answer** is the same output in "a few seconds", or twenty at worst, which are README.md's
+figures for a hundred loggers' year. This year has only 300,000 readings, and no contradiction. A
+user whose receivers died early, or who noted the time just once, could have it.
+
+**The program** took 91 s for `date`, 88 s with `--csv`, and 93 s for seed 2, on an idle machine.
+The report is 2.4 GB, but `explain` took 68 s to print nine lines about the fix's own stamp. With all
+44 fixes `date` takes 6 s, and with none 3 s. With one fix it takes 50 s at `--run-hours 24`, and 27 s
+with the default runs.
+
+### For the owner to decide
+These keep the stated rules and exit with 1, but could hurt a user.
+
+1. **Should a logger's other fixes be trusted, once many of them are in contradictions?** Here one of
+   two receivers is always five hours late, as if it were set to the wrong zone:
+
+       hindsight simulate --seed 11 | sed -E '/^fix 2\//s/Z$/-05:00/' | hindsight date -
+
+   That dates 24,020 of 27,239 readings, and every one of those is wrong. 10/7@514800 gets 09:12:12,
+   give or take 16 s, where the unedited log gives 04:12:04. Ten contradictions set true fixes aside
+   along with false ones, and the false ones that are left date the season. The report warns only that
+   a fault "may remain". With each receiver wrong in turn, over seeds 1 to 20, most readings got a
+   wrong date in 13 of 40 seasons. README.md's only figure for misses is 120 in 2.8 million.
+2. **Should one logger's boot numbers be able to cost the whole forest its dates?** Here logger 6's
+   boots go 501 to 509 and then on from 10, as if a spare had replaced it. No number is used twice,
+   and every fix and encounter is true:
+
+       hindsight simulate --seed 17 | sed -E 's# 6/([0-9])@# 6/50\1@#g' | hindsight date -
+
+   The readings dated fall from 27,443 to 7,091. There's no false line to delete, and no clock to
+   check. With `--loggers 100 --days 365 --receivers 1 --fix-hours 2000`, seed 1, and the edit
+   `s# 55/([1-4]?[0-9])@# 55/50\1@#g`, they fall from 703,035 to none. With the default fixes, that
+   edit takes the year's time from 4 s to 36 s.
+3. **Should README.md say that an empty list of clocks to check may leave a bad clock?** A generous
+   limit for one bad clock hides its bad neighbor. In `simulate --seed 24 --bad-clocks 3`, the
+   walk-through has you state 20000 for loggers 2 and 8. The list is then gone, though logger 12 is
+   bad too: 14 contradictions remain, and at least 145 dates are wrong. With three bad clocks it left
+   one unstated in 9 of seeds 0 to 39, and with one it always worked. If all the clocks are bad alike,
+   as in `trial --bad-clocks 12`, 22,641 of 22,645 dates miss.
+
+### Tried, with nothing found
+- 6,000 random logs with faults, comments, repeated clock lines, the largest logger number, and times
+  around 1970 and 2038. Each listed pair and its lines, each clock to check and their order, and the
+  steps in 24,000 calls of `explain` matched a separate calculation in exact fractions.
+- Large honest trials: up to 1,000 loggers, up to 20,000 days, hourly fixes at every logger, and a
+  year at losses from 0 to 70%. None missed, lost a reading or panicked. The most memory was 1.4 GB.
+- The time for a hundred loggers' year with its records reversed, limits from 50 to 999999 by run, no
+  allowance for delay or a fix's error, or one counter that wraps at 65536. Each took under 15 s, with
+  many fixes, few or none. One clock line that's too tight took up to 22 s, on a busy machine.
+- Malformed and absent stamps for `explain`. A folder, a missing file, a name that isn't UTF-8 and a
+  file named `--csv` as the log. Repeated options, and a closed standard output or error.
