@@ -894,3 +894,81 @@ test "only date takes --csv, and its help says so" with scenarios {
     expect run_command("date --help").stdout.contains("--csv")
   })
 }
+
+// Logger 2's receiver is five hours late, and only its third fix goes uncontradicted.
+const late_receiver = """
+  limits drift_ppm=50 delay_ms=200 fix_error_ms=100
+  fix 2/1@0 2027-03-01T05:00:00Z
+  fix 3/1@0 2027-03-01T00:00:00Z
+  encounter 2/1@0 heard 3/1@0
+  fix 2/2@0 2027-03-03T05:00:00Z
+  fix 4/1@0 2027-03-03T00:00:00Z
+  encounter 2/2@0 heard 4/1@0
+  fix 2/3@0 2027-03-05T05:00:00Z
+  encounter 5/1@0 heard 2/3@600
+  fix 3/2@0 2027-03-07T00:00:00Z
+  encounter 2/4@0 heard 3/2@600
+  reading 2/3@0 20.1
+  reading 5/1@0 20.2
+  reading 3/2@0 20.3
+  reading 2/4@0 20.4
+
+  """
+
+test "a date from a logger whose fixes are in two contradictions is marked" with scenarios {
+  expected = """
+    Readings dated: 4 of 4
+    Runs dated: 4 of 8
+    Contradictions: 2
+
+    Contradiction 1: these disagree by 17997.5999 s more than the limits allow
+      line 3: fix 3/1@0 2027-03-01T00:00:00.000Z
+      line 4: encounter 2/1@0 heard 3/1@0
+      line 2: fix 2/1@0 2027-03-01T05:00:00.000Z
+
+    Contradiction 2: these disagree by 17997.5999 s more than the limits allow
+      line 6: fix 4/1@0 2027-03-03T00:00:00.000Z
+      line 7: encounter 2/2@0 heard 4/1@0
+      line 5: fix 2/2@0 2027-03-03T05:00:00.000Z
+
+    The dates below avoid these runs, but a fault that only they could expose may remain.
+
+    Runs that can't be dated
+      2/1  no date: its run is in contradiction 1
+      2/2  no date: its run is in contradiction 2
+      3/1  no date: its run is in contradiction 1
+      4/1  no date: its run is in contradiction 2
+
+    When each run began
+      2/3  2027-03-05T04:59:58Z to 2027-03-05T05:00:02Z  chain 8  doubtful fix
+      2/4  2027-03-07T00:09:57Z to 2027-03-07T00:10:03Z  chain 10>11
+      3/2  2027-03-06T23:59:58Z to 2027-03-07T00:00:02Z  chain 10
+      5/1  2027-03-05T05:09:57Z to 2027-03-05T05:10:03Z  chain 8>9  doubtful fix
+
+    Readings
+      2/3@0  20.1  2027-03-05T04:59:58Z to 2027-03-05T05:00:02Z  chain 8  doubtful fix
+      5/1@0  20.2  2027-03-05T05:09:57Z to 2027-03-05T05:10:03Z  chain 8>9  doubtful fix
+      3/2@0  20.3  2027-03-06T23:59:58Z to 2027-03-07T00:00:02Z  chain 10
+      2/4@0  20.4  2027-03-07T00:09:57Z to 2027-03-07T00:10:03Z  chain 10>11
+
+    """
+  with_tool(() => {
+    expect run_command("date -", input: late_receiver)
+      == CommandResult { exit_code: 1, stdout: expected }
+  })
+}
+
+test "in the table, a mark is the status" with scenarios {
+  expected = """
+    logger,boot,counter,value,time,plus_minus_s,status,chains
+    2,3,0,20.1,2027-03-05T05:00:00Z,2,doubtful fix,8
+    5,1,0,20.2,2027-03-05T05:10:00Z,3,doubtful fix,8>9
+    3,2,0,20.3,2027-03-07T00:00:00Z,2,dated,10
+    2,4,0,20.4,2027-03-07T00:10:00Z,3,dated,10>11
+
+    """
+  with_tool(() => {
+    expect run_command("date --csv -", input: late_receiver)
+      == CommandResult { exit_code: 1, stdout: expected, stderr: table_warning(2) }
+  })
+}
