@@ -3,6 +3,7 @@ import ./anchors { anchored_runs, is_usable }
 import ./chain { Link }
 import ./contradictions
 import ./disagreements { Disagreement, is_disputed, lists_all }
+import ./doubts { Doubt, Doubts, has_doubtful_fix }
 import ./evidence { Contradiction, DateRange, is_suspect }
 import ./graph { Graph }
 import ./logbook { Logbook }
@@ -14,7 +15,7 @@ import ./truth {
 }
 
 pub type Verdict =
-  | dated(DateRange)
+  | dated(DateRange, Doubt?)
   | unanchored                 // No chain reaches a fix, or none that avoids contradicted runs.
   | contradicted(number: Int)  // The first whose chain the run is on. They count from 1.
 
@@ -31,6 +32,7 @@ pub type Dating {
   pub readonly disagreements: List<Disagreement>,
   contradiction_numbers: Map<Run, Int>,
   anchored: Set<Run>,
+  doubts: Doubts,
   graph: Graph,
   earliest: Search,
   latest: Search,
@@ -65,6 +67,8 @@ pub type Dating {
     if is_usable(@log, @contradictions, links, at) { @anchored.has(at.run) }
   }
 
+  claim @doubts.are_from(@contradictions)
+
 // A log that could be true is never called contradictory.
 pub proof fn no_false_alarm(dating: Dating, history: History) {
   require keeps_limits(history, dating.log) and boots_are_in_order(history, dating.log)
@@ -91,6 +95,7 @@ pub fn Dating.of(log: Logbook) -> Dating {
     disagreements: pairs,
     contradiction_numbers,
     anchored,
+    doubts: Doubts.of(found),
     graph,
     earliest,
     latest,
@@ -137,7 +142,7 @@ pub fn Dating.verdict(self, at: Stamp) -> Verdict {
   require @knows(at)
 
   // A range is about this stamp, under the log's limits, and cites only the log's notes.
-  claim if result is :dated(range) {
+  claim if result is :dated(range, _) {
     range.at == at
       and identical(range.limits, @log.limits)
       and all_from(@log, range.earliest_chain)
@@ -146,13 +151,13 @@ pub fn Dating.verdict(self, at: Stamp) -> Verdict {
 
   // If the log's clocks and notes keep to its limits, the true time is inside the range.
   claim every history: History, time: Int {
-    if result is :dated(range)
+    if result is :dated(range, _)
         and keeps_limits(history, @log)
         and shows(history, @log.limits, at, time) {
       range.earliest * 1_000_000 <= time <= range.latest * 1_000_000
     }
   } by {
-    if result is :dated(range) {
+    if result is :dated(range, _) {
       links_hold(history, @log, range.earliest_chain)
       links_hold(history, @log, range.latest_chain)
     }
@@ -160,11 +165,11 @@ pub fn Dating.verdict(self, at: Stamp) -> Verdict {
 
   // No date rests on a run that's on a contradiction's chain.
   claim every run: Run {
-    if result is :dated(range) and is_suspect(@contradictions, run) {
+    if result is :dated(range, _) and is_suspect(@contradictions, run) {
       not passes_through(range.earliest_chain, run) and not passes_through(range.latest_chain, run)
     }
   } by {
-    if result is :dated(range) {
+    if result is :dated(range, _) {
       stays_out(range.earliest_chain, :tick(at), :epoch, run)
       stays_out(range.latest_chain, :epoch, :tick(at), run)
     }
@@ -172,7 +177,7 @@ pub fn Dating.verdict(self, at: Stamp) -> Verdict {
 
   // A run that two other loggers dispute is never dated, and never helps to date another.
   claim every run: Run {
-    if result is :dated(range) and is_disputed(@log, run) {
+    if result is :dated(range, _) and is_disputed(@log, run) {
       at.run != run
         and not passes_through(range.earliest_chain, run)
         and not passes_through(range.latest_chain, run)
@@ -184,9 +189,14 @@ pub fn Dating.verdict(self, at: Stamp) -> Verdict {
   claim if result is :contradicted(number) { is_first_with(@contradictions, number, at.run) }
 
   // A stamp is dated exactly when a usable chain reaches it.
-  claim if result is :dated(range) { is_usable(@log, @contradictions, range.latest_chain, at) }
+  claim if result is :dated(range, _) { is_usable(@log, @contradictions, range.latest_chain, at) }
   claim every links: List<Link> {
-    if is_usable(@log, @contradictions, links, at) { result is :dated(_) }
+    if is_usable(@log, @contradictions, links, at) { result is :dated(_, _) }
+  }
+
+  // A date is marked just when it rests on a logger's repeatedly contradicted fixes.
+  claim if result is :dated(range, doubt) {
+    (doubt is some(:fix)) == has_doubtful_fix(range, @contradictions)
   }
 
   if @contradiction_numbers.get(at.run) is some(number) { return :contradicted(number) }
@@ -195,5 +205,7 @@ pub fn Dating.verdict(self, at: Stamp) -> Verdict {
   earliest_chain = @earliest.chain(@graph, @graph.epoch(), node) else panic("the run is anchored")
   latest_chain = @latest.chain(@graph, @graph.epoch(), node) else panic("notes lead both ways")
   range = DateRange.of(at, earliest_chain, latest_chain, @graph.limits)
-  :dated(range else panic("a path's links join up"))
+    else panic("a path's links join up")
+  doubt = @doubts.about(range)
+  :dated(range, doubt)
 }

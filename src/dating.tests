@@ -12,7 +12,7 @@ fn date_lines(lines: [Str]) -> Dating {
 
 fn Dating.describe(self, stamp: Str) -> Text {
   match @verdict(Stamp.parse(stamp) else panic("that's a stamp")) {
-    :dated(range) => {
+    :dated(range, _) => {
       earliest = time.Timestamp.of(Moment.from_seconds(Int(range.earliest)))
       latest = time.Timestamp.of(Moment.from_seconds(Int(range.latest)))
       "{earliest} {cited_lines(range.earliest_chain)} {latest} {cited_lines(range.latest_chain)}"
@@ -94,7 +94,7 @@ fn check_against_model(sketches: [Sketch]) {
       expect verdict is :contradicted(number)
         and dating.contradictions.find_where(found => found.runs().has(at.run)) == number - 1
     } else if model.range(slot) is some((earliest, latest)) {
-      :dated(range) = verdict else panic("the model dates this stamp")
+      :dated(range, _) = verdict else panic("the model dates this stamp")
       expect range.earliest == earliest and range.latest == latest
 
       // The lines that it cites are enough.

@@ -8,7 +8,7 @@ pub fn explain(dating: Dating, at: Stamp) -> Text {
   verdict = dating.verdict(at)
   limits = dating.limits()
   details = match verdict {
-    :dated(range) => explain_earliest(range.earliest_chain, limits)
+    :dated(range, _) => explain_earliest(range.earliest_chain, limits)
       + explain_latest(range.latest_chain, limits)
       + "\nThe range ends one tick later, since the counter showed {at.counter} for that long.\n"
     :unanchored => ""

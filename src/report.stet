@@ -17,7 +17,7 @@ const caution =
 pub fn write(log: Logbook, dating: Dating, add: fn([u8]) fails io.Error) {
   proved require identical(dating.log, log)
 
-  undated = Set.of(dating.runs.filter(run => dating.verdict(run.at(0)) is not :dated(_)))
+  undated = Set.of(dating.runs.filter(run => dating.verdict(run.at(0)) is not :dated(_, _)))
   dated_readings = log.readings.count(reading => not undated.has(reading.at.run))
   add("Readings dated: {dated_readings} of {log.readings.size}\n")
   add("Runs dated: {dating.runs.size - undated.size} of {dating.runs.size}\n")
@@ -69,11 +69,12 @@ fn describe_clock(clock: ClockToCheck) -> Text {
 
 pub fn describe_verdict(verdict: Verdict) -> Text {
   match verdict {
-    :dated(range) => {
+    :dated(range, doubt) => {
       dates = "{format_date(range.earliest)} to {format_date(range.latest)}"
       chains = format_chains(range)
       label = if chains.size == 1 { "chain" } else { "chains" }
-      "{dates}  {label} {chains.join(" and ")}"
+      ending = if doubt is some(cause) { "  {cause.mark}" } else { "" }
+      "{dates}  {label} {chains.join(" and ")}{ending}"
     }
     :unanchored => "no date: no usable chain of notes reaches a satellite fix"
     :contradicted(number) => "no date: its run is in contradiction {number}"

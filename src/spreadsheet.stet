@@ -28,9 +28,10 @@ fn reading_cells(reading: Reading) -> List<Text> {
 
 fn verdict_cells(verdict: Verdict) -> List<Text> {
   match verdict {
-    :dated(range) => {
+    :dated(range, doubt) => {
       bar = range.error_bar()
-      [format_date(bar.middle), "{bar.plus_minus}", "dated", format_chains(range).join(" and ")]
+      status = doubt?.mark else "dated"
+      [format_date(bar.middle), "{bar.plus_minus}", status, format_chains(range).join(" and ")]
     }
     :unanchored => ["", "", "unanchored", ""]
     :contradicted(number) => ["", "", "contradiction {number}", ""]

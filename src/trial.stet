@@ -34,7 +34,7 @@ pub fn Score.of(season: Season) -> Score {
 
   for reading in log.readings {
     match dating.verdict(reading.at) {
-      :dated(range) => {
+      :dated(range, _) => {
         true_time = season.true_times.get(reading.at) else panic("each reading has a true time")
         is_inside = range.earliest * 1_000_000 <= true_time.micros() <= range.latest * 1_000_000
         if not is_inside { score.missed += 1 }
