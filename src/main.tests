@@ -257,10 +257,10 @@ test "a run that two boots of one logger dispute is listed, and still dated" wit
       logger 2  disagrees with 1 of 1 met  needs at least drift_ppm=9849
 
     When each run began
-      1/1  2027-02-28T23:59:58Z to 2027-03-01T00:00:02Z  chain 2
+      1/1  2027-02-28T23:59:58Z to 2027-03-01T00:00:02Z  chain 2  doubtful clock
 
     Readings
-      1/1@3600  21.5  2027-03-01T00:59:58Z to 2027-03-01T01:00:02Z  chain 2
+      1/1@3600  21.5  2027-03-01T00:59:58Z to 2027-03-01T01:00:02Z  chain 2  doubtful clock
 
     """
   with_tool(() => {
@@ -304,10 +304,10 @@ test "two encounters may disagree though each agrees with the first" with scenar
       logger 2  disagrees with 1 of 1 met  needs at least drift_ppm=1237
 
     When each run began
-      1/1  2027-02-28T23:59:58Z to 2027-03-01T00:00:02Z  chain 2
+      1/1  2027-02-28T23:59:58Z to 2027-03-01T00:00:02Z  chain 2  doubtful clock
 
     Readings
-      1/1@3600  21.5  2027-03-01T00:59:58Z to 2027-03-01T01:00:02Z  chain 2
+      1/1@3600  21.5  2027-03-01T00:59:58Z to 2027-03-01T01:00:02Z  chain 2  doubtful clock
 
     """
   with_tool(() => {
@@ -377,7 +377,7 @@ test "explain ends with the number of contradictions in the log" with scenarios 
 
     """
   dated = """
-    1/1@3600  2027-03-01T00:59:58Z to 2027-03-01T01:00:02Z  chain 2
+    1/1@3600  2027-03-01T00:59:58Z to 2027-03-01T01:00:02Z  chain 2  doubtful clock
 
     The earliest that each counter was reached
       2027-02-28T23:59:58Z  1/1@0           line 2: fix 1/1@0 2027-03-01T00:00:00.000Z
@@ -970,5 +970,100 @@ test "in the table, a mark is the status" with scenarios {
   with_tool(() => {
     expect run_command("date --csv -", input: late_receiver)
       == CommandResult { exit_code: 1, stdout: expected, stderr: table_warning(2) }
+  })
+}
+
+// Clock 7 is 1% fast, and the only run that disagrees with it is set aside for its own fixes.
+const lone_dispute = """
+  limits drift_ppm=50 delay_ms=200 fix_error_ms=100
+  fix 7/1@0 2027-01-01T00:00:00Z
+  reading 7/1@87264 20.1
+  encounter 7/1@0 heard 2/1@0
+  encounter 7/1@87264 heard 2/1@86400
+  fix 2/1@0 2027-01-01T00:00:00Z
+  fix 2/1@10 2027-01-02T00:00:00Z
+
+  """
+
+test "a date that rests on a run in a listed pair is marked, and other boots aren't"
+    with scenarios {
+  more = """
+    encounter 8/1@0 heard 7/1@87264
+    reading 8/1@0 20.2
+    fix 7/2@0 2027-01-05T00:00:00Z
+    reading 7/2@0 20.3
+    fix 2/2@0 2027-01-06T00:00:00Z
+    reading 2/2@0 20.4
+
+    """
+  expected = """
+    logger,boot,counter,value,time,plus_minus_s,status,chains
+    7,1,87264,20.1,2027-01-02T00:14:24Z,6,doubtful clock,2
+    8,1,0,20.2,2027-01-02T00:14:24Z,7,doubtful clock,2>8
+    7,2,0,20.3,2027-01-05T00:00:00Z,2,dated,10
+    2,2,0,20.4,2027-01-06T00:00:00Z,2,dated,12
+
+    """
+  with_tool(() => {
+    expect run_command("date --csv -", input: lone_dispute + more)
+      == CommandResult { exit_code: 1, stdout: expected, stderr: table_warning(1) }
+  })
+}
+
+test "explain has the mark on its first line" with scenarios {
+  expected = """
+    7/1@87264  2027-01-02T00:14:18Z to 2027-01-02T00:14:30Z  chain 2  doubtful clock
+
+    The earliest that each counter was reached
+      2026-12-31T23:59:58Z  7/1@0           line 2: fix 7/1@0 2027-01-01T00:00:00.000Z
+      2027-01-02T00:14:18Z  7/1@87264       the clock of 7/1 counted from 0 to 87264
+
+    The latest that each counter was reached
+      2027-01-01T00:00:01Z  7/1@0           line 2: fix 7/1@0 2027-01-01T00:00:00.000Z
+      2027-01-02T00:14:29Z  7/1@87264       the clock of 7/1 counted from 0 to 87264
+
+    The range ends one tick later, since the counter showed 87264 for that long.
+
+    Contradictions in this log: 1. A fault that only their runs could expose may remain.
+
+    """
+  with_tool(() => {
+    expect run_command("explain - 7/1@87264", input: lone_dispute)
+      == CommandResult { exit_code: 1, stdout: expected }
+  })
+}
+
+test "a doubtful fix outranks a doubtful clock, and one chain is enough" with scenarios {
+  log = """
+    limits drift_ppm=50 delay_ms=200 fix_error_ms=100
+    fix 2/1@0 2027-03-01T05:00:00Z
+    fix 3/1@0 2027-03-01T00:00:00Z
+    encounter 2/1@0 heard 3/1@0
+    fix 2/2@0 2027-03-03T05:00:00Z
+    fix 4/1@0 2027-03-03T00:00:00Z
+    encounter 2/2@0 heard 4/1@0
+    fix 2/3@0 2027-03-05T05:00:00Z
+    encounter 2/3@0 heard 9/1@0
+    encounter 2/3@87264 heard 9/1@86400
+    fix 9/1@0 2027-03-05T00:00:00Z
+    fix 9/1@10 2027-03-06T00:00:00Z
+    reading 2/3@3600 20.1
+    fix 2/4@0 2027-04-01T00:00:00Z
+    encounter 6/1@0 heard 2/4@0
+    fix 6/1@864000 2027-04-11T00:00:20Z
+    reading 6/1@432000 20.2
+    reading 6/1@864000 20.3
+
+    """
+  expected = """
+    logger,boot,counter,value,time,plus_minus_s,status,chains
+    2,3,3600,20.1,2027-03-05T06:00:00Z,2,doubtful fix,8
+    6,1,432000,20.2,2027-04-06T00:00:10Z,14,doubtful fix,16 and 14>15
+    6,1,864000,20.3,2027-04-11T00:00:20Z,2,dated,16
+
+    """
+  with_tool(() => {
+    expect run_command("date --csv -", input: log)
+      == CommandResult { exit_code: 1, stdout: expected, stderr: table_warning(3) }
   })
 }
