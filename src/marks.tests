@@ -43,11 +43,16 @@ fn Printout.times_cited(self, logger: u32) -> Int {
     .filter(part => part.starts_with("Contradiction ") and part.contains(": fix {logger}/")).size
 }
 
+fn Printout.is_listed(self, run: Run) -> Bool {
+  section(@report, "Runs whose encounters disagree").any(pair => pair.words().has("{run}"))
+}
+
 // The mark for a date with these chains, such as "5>4>3 and 7".
 fn Printout.mark(self, chains: Str) -> Text? {
   receivers = chains.split_text(" and ").map(chain => @runs_on(chain.cut('>').0)[0].logger)
   if receivers.any(logger => @times_cited(logger) >= 2) { return "doubtful fix" }
-  none
+  runs = chains.replace(" and ", ">").split('>').list().flat_map(line => @runs_on(line))
+  if runs.any(run => @is_listed(run)) { "doubtful clock" } else { none }
 }
 
 // Checks what follows the chains on a line, and returns the status that its row should have.
@@ -94,5 +99,5 @@ test "a date is marked just when the report gives cause, wherever it's printed" 
 test "those logs have dates with each mark, and with none" {
   var statuses = Set<Text>()
   for seed in 0..20 { statuses.extend(checked_statuses(faulty_log(u64(seed)))) }
-  expect statuses.keys().sorted() == ["dated", "doubtful fix"]
+  expect statuses.keys().sorted() == ["dated", "doubtful clock", "doubtful fix"]
 }
