@@ -24,8 +24,9 @@
    or a fix's error loosens or tightens only what it names.
 10. Every logger in a pair that disagrees is a clock to check, with the least limit that would make
     all its listed pairs agree. That list changes no date.
-11. A date is marked just when it rests on a logger's repeatedly contradicted fixes, alike in the
-    report, the table and `explain`.
+11. A date is marked just when it rests on a logger's repeatedly contradicted fixes or on a run that
+    disagrees, alike in the report, the table and `explain`. A mark changes no range, and a log with
+    no contradiction has no mark.
 
 ## Other rules
 - A logger reads its sensor at boot and every hour, and sends a beacon every 15 minutes after boot.

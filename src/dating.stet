@@ -3,7 +3,7 @@ import ./anchors { anchored_runs, is_usable }
 import ./chain { Link }
 import ./contradictions
 import ./disagreements { Disagreement, is_disputed, lists_all }
-import ./doubts { Doubt, Doubts, has_doubtful_fix }
+import ./doubts { Doubt, Doubts, has_doubtful_clock, has_doubtful_fix }
 import ./evidence { Contradiction, DateRange, is_suspect }
 import ./graph { Graph }
 import ./logbook { Logbook }
@@ -67,7 +67,7 @@ pub type Dating {
     if is_usable(@log, @contradictions, links, at) { @anchored.has(at.run) }
   }
 
-  claim @doubts.are_from(@contradictions)
+  claim @doubts.are_from(@contradictions, @disagreements)
 
 // A log that could be true is never called contradictory.
 pub proof fn no_false_alarm(dating: Dating, history: History) {
@@ -86,6 +86,7 @@ pub fn Dating.of(log: Logbook) -> Dating {
   found = contradictions.remove_all(edit graph, pairs)
   contradiction_numbers = number_runs(found)
   anchored = anchored_runs(log, found)
+  doubts = Doubts.of(found, pairs)
   earliest = tightest_chains(graph, :to_epoch)
   latest = tightest_chains(graph, :from_epoch)
   Dating {
@@ -95,7 +96,7 @@ pub fn Dating.of(log: Logbook) -> Dating {
     disagreements: pairs,
     contradiction_numbers,
     anchored,
-    doubts: Doubts.of(found),
+    doubts,
     graph,
     earliest,
     latest,
@@ -194,9 +195,13 @@ pub fn Dating.verdict(self, at: Stamp) -> Verdict {
     if is_usable(@log, @contradictions, links, at) { result is :dated(_, _) }
   }
 
-  // A date is marked just when it rests on a logger's repeatedly contradicted fixes.
+  // A date is marked just when it rests on a logger's repeatedly contradicted fixes, or else on a
+  // run that disagrees.
   claim if result is :dated(range, doubt) {
     (doubt is some(:fix)) == has_doubtful_fix(range, @contradictions)
+      and (doubt is some(:clock))
+        == (has_doubtful_clock(range, @disagreements)
+          and not has_doubtful_fix(range, @contradictions))
   }
 
   if @contradiction_numbers.get(at.run) is some(number) { return :contradicted(number) }

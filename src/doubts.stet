@@ -1,10 +1,13 @@
 // Marks the dates that use no run that's set aside, but that the log still gives cause to doubt.
 import ./chain { Link }
+import ./disagreements { Disagreement }
 import ./evidence { Contradiction, DateRange }
-import ./records { LoggerId }
+import ./records { LoggerId, Run }
+import ./truth { passes_through }
 
 pub table Doubt | mark: Str {
   fix           | "doubtful fix"
+  clock         | "doubtful clock"
 }
 
 spec fn is_fix_of(link: Link, logger: LoggerId) -> Bool {
@@ -32,16 +35,32 @@ pub spec fn has_doubtful_fix(range: DateRange, found: [Contradiction]) -> Bool {
   }
 }
 
-pub type Doubts { receivers: Set<LoggerId> }
-
-pub spec fn Doubts.are_from(self, found: [Contradiction]) -> Bool {
-  every logger: LoggerId { @receivers.has(logger) == is_cited_twice(found, logger) }
+spec fn is_listed(pairs: [Disagreement], run: Run) -> Bool {
+  any pair in pairs { run == pair.lower or run == pair.higher }
 }
 
-pub fn Doubts.of(found: [Contradiction]) -> Doubts {
-  claim result.are_from(found)
+// Its own run, or one on either of its chains, is in a pair that disagrees.
+pub spec fn has_doubtful_clock(range: DateRange, pairs: [Disagreement]) -> Bool {
+  any run: Run {
+    is_listed(pairs, run)
+      and (range.at.run == run
+        or passes_through(range.earliest_chain, run)
+        or passes_through(range.latest_chain, run))
+  }
+}
 
-  Doubts { receivers: twice_cited(found) }
+pub type Doubts { receivers: Set<LoggerId>, runs: Set<Run> }
+
+pub spec fn Doubts.are_from(self, found: [Contradiction], pairs: [Disagreement]) -> Bool {
+  (every logger: LoggerId { @receivers.has(logger) == is_cited_twice(found, logger) })
+    and every run: Run { @runs.has(run) == is_listed(pairs, run) }
+}
+
+pub fn Doubts.of(found: [Contradiction], pairs: [Disagreement]) -> Doubts {
+  claim result.are_from(found, pairs)
+
+  runs = Set.of(pairs.flat_map(pair => [pair.lower, pair.higher]))
+  Doubts { receivers: twice_cited(found), runs }
 }
 
 fn twice_cited(found: [Contradiction]) -> Set<LoggerId> {
@@ -73,11 +92,24 @@ fn receiver(link: Link) -> LoggerId? {
 }
 
 pub fn Doubts.about(self, range: DateRange) -> Doubt? {
-  claim every found: List<Contradiction> {
-    if @are_from(found) { (result is some(:fix)) == has_doubtful_fix(range, found) }
+  claim every found: List<Contradiction>, pairs: List<Disagreement> {
+    if @are_from(found, pairs) {
+      (result is some(:fix)) == has_doubtful_fix(range, found)
+        and (result is not none)
+          == (has_doubtful_fix(range, found) or has_doubtful_clock(range, pairs))
+    }
   }
 
   fixes = [range.earliest_chain[range.earliest_chain.size - 1], range.latest_chain[0]]
   if fixes.any(link => receiver(link) is some(logger) and @receivers.has(logger)) { return :fix }
+  if @leaves_listed_run(range.earliest_chain) or @leaves_listed_run(range.latest_chain) {
+    return :clock
+  }
+
   none
+}
+
+// Between them, a range's two chains leave every run that they enter.
+fn Doubts.leaves_listed_run(self, links: [Link]) -> Bool {
+  not @runs.is_empty() and links.any(link => link.start() is :tick(stamp) and @runs.has(stamp.run))
 }

@@ -412,6 +412,7 @@ test "a command that exits with 1 for a log says how many contradictions it has"
     if could_be_true(sketches) {
       expect dated.exit_code == 0 and explained.exit_code == 0
       expect count == "0" and not explained.stdout.contains("Contradiction")
+      expect not dated.stdout.contains("doubtful")
     } else {
       expect dated.exit_code == 1 and explained.exit_code == 1 and count != "0"
       expect explained.stdout.ends_with(

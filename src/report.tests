@@ -46,10 +46,14 @@ fn checked_cycles(sketches: [Sketch], report: Str) -> List<Cycle> {
   cycles
 }
 
+fn notes_on(sketches: [Sketch], chain: Str) -> List<Sketch> {
+  chain.split('>').map(line => sketches[(line.to_int() else panic("it's a number")) - 1])
+}
+
 // Checks that a chain such as 5>4>3 leads from a fix to the run, and returns the range that its
 // lines would give by themselves.
 fn checked_chain(trusted: [Sketch], chain: Str, slot: Int) -> (Int, Int)? {
-  notes = chain.split('>').map(line => trusted[(line.to_int() else panic("it's a number")) - 1])
+  notes = notes_on(trusted, chain)
   expect notes[0] is :fix(_, _, _)
 
   var run = notes[0].runs()[0]
@@ -63,7 +67,7 @@ fn checked_chain(trusted: [Sketch], chain: Str, slot: Int) -> (Int, Int)? {
 }
 
 // What the model makes of a log, once the printed contradictions are set aside.
-data Expected { cycles: List<Cycle>, trusted: List<Sketch>, model: Model }
+data Expected { cycles: List<Cycle>, listed: List<Run>, trusted: List<Sketch>, model: Model }
 
 fn Expected.check_verdict(self, text: Str, slot: Int) {
   if @cycles.find_where(cycle => cycle.runs.has(stamp_in(slot).run)) is some(index) {
@@ -77,7 +81,7 @@ fn Expected.check_verdict(self, text: Str, slot: Int) {
   }
 
   expect text.starts_with("{iso(earliest)} to {iso(latest)}  ")
-  (first, second) = match text.words().list()[3..] {
+  (first, second) = match text.trim_suffix("  doubtful clock").words().list()[3..] {
     ["chain", both] => (both, both)
     ["chains", first, "and", second] if first != second => (first, second)
     else => panic("there's no chain in \"{text}\"")
@@ -85,6 +89,10 @@ fn Expected.check_verdict(self, text: Str, slot: Int) {
 
   expect checked_chain(@trusted, first, slot)?.0 == earliest
   expect checked_chain(@trusted, second, slot)?.1 == latest
+
+  notes = notes_on(@trusted, "{first}>{second}")
+  expect text.ends_with("  doubtful clock")
+    == notes.any(note => note.runs().any(run => @listed.has(run)))
 }
 
 // Each line has to be a label, and then the verdict for a slot.
@@ -111,7 +119,8 @@ test "every date, chain, contradiction and count in a report bears checking" (dr
 
   trusted = avoiding(sketches, cycles.flat_map(cycle => cycle.runs))
   expect could_be_true(trusted)
-  expected = Expected { cycles, trusted, model: Model.of(trusted, orders_boots: false) }
+  listed = disagreeing(sketches).flat_map(((a, b)) => [a, b])
+  expected = Expected { cycles, listed, trusted, model: Model.of(trusted, orders_boots: false) }
 
   readings = sketches.filter_map(sketch => if sketch is :reading(slot, value) {
     ("{stamp_in(slot)}  {value}", Int(slot))

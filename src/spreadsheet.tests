@@ -30,7 +30,9 @@ fn row_by_hand(line: Str) -> Text {
     [from, "to", to, ..] => {
       (earliest, latest) = (seconds_of(from), seconds_of(to))
       width = latest - earliest
-      "{iso(earliest + width / 2)},{width.ceil_div(2)},dated,{words[6..].join(" ")}"
+      columns = line.split_text("  ")
+      (status, chains) = (columns.get(4) else "dated", columns[3].words().list()[1..].join(" "))
+      "{iso(earliest + width / 2)},{width.ceil_div(2)},{status},{chains}"
     }
     ["no", "date:", "its", "run", "is", "in", _, number] => ",,contradiction {number},"
     ["no", "date:", "no", "usable", ..] => ",,unanchored,"
