@@ -1068,3 +1068,65 @@ test "a doubtful fix outranks a doubtful clock, and one chain is enough" with sc
       == CommandResult { exit_code: 1, stdout: expected, stderr: table_warning(3) }
   })
 }
+
+fn changed_value(line: Int, earlier_line: Int) -> CommandResult {
+  refusal(
+    "line {line}: this stamp has a different value on line {earlier_line}, so a boot number may have been used twice"
+  )
+}
+
+test "two different values at one stamp are refused" with scenarios {
+  command = each("date -", "date --csv -", "explain - 7/1@0")
+  log = """
+    limits drift_ppm=50 delay_ms=200 fix_error_ms=100
+    fix 7/1@0 2027-01-01T00:00:00Z
+    reading 7/1@0 20.1
+    limits drift_ppm=50 delay_ms=200 fix_error_ms=100
+    reading 7/1@0 27.5
+
+    """
+  with_tool(() => {
+    expect run_command(command, input: log) == changed_value(5, 3)
+  })
+}
+
+test "values are compared as text, and a changed one is named before a later bad line"
+    with scenarios {
+  log = """
+    limits drift_ppm=50 delay_ms=200 fix_error_ms=100
+    fix 7/1@0 2027-01-01T00:00:00Z
+    reading 8/2@60 20.1
+    reading 8/2@60 20.1
+    reading 8/2@60 20.10
+    nonsense
+
+    """
+  with_tool(() => {
+    expect run_command("explain - 7/1@0", input: log) == changed_value(5, 3)
+  })
+}
+
+test "a value may be repeated, and may differ at another logger, boot or counter" with scenarios {
+  log = """
+    limits drift_ppm=50 delay_ms=200 fix_error_ms=100
+    fix 7/1@0 2027-01-01T00:00:00Z
+    reading 7/1@0 20.1
+    reading 7/2@0 27.5
+    reading 8/1@0 27.5
+    reading 7/1@1 27.5
+    reading 7/1@0 20.1
+
+    """
+  expected = """
+    logger,boot,counter,value,time,plus_minus_s,status,chains
+    7,1,0,20.1,2027-01-01T00:00:00Z,2,dated,2
+    7,2,0,27.5,,,unanchored,
+    8,1,0,27.5,,,unanchored,
+    7,1,1,27.5,2027-01-01T00:00:01Z,2,dated,2
+    7,1,0,20.1,2027-01-01T00:00:00Z,2,dated,2
+
+    """
+  with_tool(() => {
+    expect run_command("date --csv -", input: log) == CommandResult { stdout: expected }
+  })
+}
