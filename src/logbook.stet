@@ -84,6 +84,11 @@ pub fn parse(text: Str) -> Logbook {
     every index, row in rows { result.has_line(index + 1, row) }
   }
 
+  // A logger takes one reading at a stamp, so two values there would be from two boots.
+  claim if succeeds {
+    every a in result.readings, b in result.readings { a.at != b.at or a.value == b.value }
+  }
+
   lines = text.trim_prefix("\u{feff}").lines()
   var logbook: Logbook? = none
   for index, line in lines {
