@@ -27,6 +27,7 @@
 11. A date is marked just when it rests on a logger's repeatedly contradicted fixes or on a run that
     disagrees, alike in the report, the table and `explain`. A mark changes no range, and a log with
     no contradiction has no mark.
+12. A log with two different values at one stamp is refused, and gives no date.
 
 ## Other rules
 - A logger reads its sensor at boot and every hour, and sends a beacon every 15 minutes after boot.
@@ -51,6 +52,7 @@
   `before-year-0` or `after-year-9999`. So does a `time` in the table. That and `plus_minus_s` are
   worked out from the real bounds, even those beyond the calendar.
 - A reading's value is any one word with no control characters. A repeated reading is reported again.
+  A line that changes a stamp's value is referred to the first line with that stamp.
 - Blank lines and lines that start with `#` are skipped. The limits may be repeated but not changed.
 - A clock line governs a run that's only heard by others, too. It's cited even if it gives the limit
   that the run would have had anyway, and a fix's `error_ms` is quoted even if it's the log's.

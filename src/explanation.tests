@@ -48,7 +48,9 @@ test "an explanation agrees with the report, and its steps add up to its range" 
     whole = explain(dating, stamp_in(slot))
     output = whole.strip_suffix(ending) else panic("it ends with the number of contradictions")
     verdict = output.lines()[0].strip_prefix("{stamp_in(slot)}  ") else panic("the stamp is first")
-    expect printed.contains("\n  {stamp_in(slot)}  0  {verdict}\n")
+    reading =
+      log.readings.first_where(first => first.at == stamp_in(slot)) else panic("each slot has one")
+    expect printed.contains("\n  {reading.at}  {reading.value}  {verdict}\n")
 
     if verdict.strip_prefix("no date: its run is in contradiction ") is some(number) {
       (_, some(details)) = output.cut_text("\n\n") else panic("the contradiction is given")

@@ -10,24 +10,42 @@ pub data CitedNote { line: Int, note: Note }
 
 pub data Logbook { limits: Limits, readings: List<Reading> = [], notes: List<CitedNote> = [] }
 
-pub table Problem | message: Str {
-  bad_limits      | "expected limits drift_ppm=N delay_ms=N fix_error_ms=N, with a drift below 1000000"
-  changed_limits  | "these limits differ from the first ones"
-  bad_clock       | "expected clock LOGGER drift_ppm=N or clock LOGGER/BOOT drift_ppm=N, with a drift below 1000000"
-  changed_clock   | "this clock already has a different limit"
-  bad_record      | "expected reading STAMP VALUE, fix STAMP TIME or encounter STAMP heard STAMP"
-  bad_stamp       | "a stamp is LOGGER/BOOT@COUNTER, each a number from 0 to 4294967295"
-  bad_time        | "expected a time such as 2027-01-01T06:00:00Z"
-  bad_error       | "a fix may only end with error_ms=N, from 0 to 4294967295"
-  bad_value       | "a value can't hold control characters"
-  heard_itself    | "a logger can't hear its own beacon"
-  cut_off         | "the log may be cut off; if this line is whole, end it with a newline"
+// A stamp's value, and the first line that gives it.
+data CitedValue { line: Int, value: Text }
+
+pub type Problem =
+  | bad_limits
+  | changed_limits
+  | bad_clock
+  | changed_clock
+  | bad_record
+  | bad_stamp
+  | bad_time
+  | bad_error
+  | bad_value
+  | changed_value(earlier_line: Int)
+  | heard_itself
+  | cut_off
+
+pub table Problem.message(self) -> Text {
+  :bad_limits                  => "expected limits drift_ppm=N delay_ms=N fix_error_ms=N, with a drift below 1000000"
+  :changed_limits              => "these limits differ from the first ones"
+  :bad_clock                   => "expected clock LOGGER drift_ppm=N or clock LOGGER/BOOT drift_ppm=N, with a drift below 1000000"
+  :changed_clock               => "this clock already has a different limit"
+  :bad_record                  => "expected reading STAMP VALUE, fix STAMP TIME or encounter STAMP heard STAMP"
+  :bad_stamp                   => "a stamp is LOGGER/BOOT@COUNTER, each a number from 0 to 4294967295"
+  :bad_time                    => "expected a time such as 2027-01-01T06:00:00Z"
+  :bad_error                   => "a fix may only end with error_ms=N, from 0 to 4294967295"
+  :bad_value                   => "a value can't hold control characters"
+  :changed_value(earlier_line) => "this stamp has a different value on line {earlier_line}, so a boot number may have been used twice"
+  :heard_itself                => "a logger can't hear its own beacon"
+  :cut_off                     => "the log may be cut off; if this line is whole, end it with a newline"
 }
 
 pub data BadLine { line: Int, problem: Problem }
 
 pub BadLine is Shown {
-  fn text(self) -> Text { "line {@line}: {@problem.message}" }
+  fn text(self) -> Text { "line {@line}: {@problem.message()}" }
 }
 
 spec fn limits_on(line: Str) -> Defaults? { parse_limits(line.words().list()) }
@@ -90,7 +108,7 @@ pub fn parse(text: Str) -> Logbook {
   }
 
   lines = text.trim_prefix("\u{feff}").lines()
-  var logbook: Logbook? = none
+  var logbook: Logbook? = none, values = Map<Stamp, CitedValue>()
   for index, line in lines {
     invariant index < lines.size or logbook is none or text.ends_with("\n")
     invariant if logbook is some(started) {
@@ -103,6 +121,10 @@ pub fn parse(text: Str) -> Logbook {
       every owner, cited in started.limits.clocks {
         1 <= cited.line <= index and clock_on(lines[cited.line - 1]) == (owner, cited.drift_ppm)
       }
+    }
+
+    invariant if logbook is some(started) {
+      every reading in started.readings { values.get(reading.at)?.value == reading.value }
     }
 
     invariant every done in 0..index {
@@ -123,7 +145,7 @@ pub fn parse(text: Str) -> Logbook {
     if words.is_empty() or words[0].starts_with("#") { continue }
     {
       if edit logbook is some(started) {
-        started.add_line(index + 1, words)
+        started.add_line(index + 1, words, edit values)
       } else {
         defaults = parse_limits(words) else fail Problem.bad_limits
         logbook = Logbook { limits: Limits { defaults } }
@@ -136,7 +158,7 @@ pub fn parse(text: Str) -> Logbook {
   logbook else fail BadLine { line: lines.size + 1, problem: :bad_limits }
 }
 
-fn Logbook.add_line(edit self, line: Int, words: [Str]) {
+fn Logbook.add_line(edit self, line: Int, words: [Str], edit values: Map<Stamp, CitedValue>) {
   // Logs that were joined end to end repeat their limits.
   if words is ["limits", ..] {
     defaults = parse_limits(words) else fail Problem.bad_limits
@@ -152,7 +174,11 @@ fn Logbook.add_line(edit self, line: Int, words: [Str]) {
   }
 
   match parse_record(words) {
-    :reading(reading) => @readings.push(reading)
+    :reading(reading) => {
+      first = values.get_or_insert(reading.at, CitedValue { line, value: reading.value })
+      if first.value != reading.value { fail Problem.changed_value(first.line) }
+      @readings.push(reading)
+    }
     :note(note) => @notes.push(CitedNote { line, note })
   }
 }

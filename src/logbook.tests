@@ -100,3 +100,25 @@ test "a clock line may be repeated but not changed, even in logs that were joine
     problem: :changed_clock,
   }
 }
+
+type Bit = Int where 0 <= it <= 1
+
+test "the first line that changes a stamp's value is refused, and no other" (
+  drawn: List<(Bit, Bit, Bit, Bit)>,
+) {
+  var text: Text = limits_line, expected: BadLine? = none
+  for index, (logger, boot, counter, zeros) in drawn {
+    // A stamp is the same however it's spelled, and a value isn't.
+    text.add("reading {logger}/{boot}@{counter.zero_pad(index % 3)} 20.1{"0".repeat(zeros)}\n")
+    clash = drawn[..index].find((logger, boot, counter, 1 - zeros))
+    if expected is none and clash is some(earlier) {
+      expected = BadLine { line: index + 2, problem: :changed_value(earlier + 2) }
+    }
+  }
+
+  if expected is some(BadLine { line, problem }) {
+    expect parse(text) fails BadLine { line, problem }
+  } else {
+    expect parse(text).readings.size == drawn.size
+  }
+}

@@ -33,7 +33,7 @@ Refusal is Shown {
   fn text(self) -> Text {
     match self {
       :not_text => "the log isn't UTF-8 text"
-      :not_a_stamp => logbook.Problem.bad_stamp.message
+      :not_a_stamp => logbook.Problem.bad_stamp.message()
       :unknown_stamp(stamp) => "the log has nothing at {stamp}"
     }
   }

@@ -63,10 +63,10 @@ test "a bad line before the cut is named first, and an empty log has no limits" 
   cut_line = "reading 3/1@60 24.1°".bytes[..20]  // It ends inside a character.
   with_tool(() => {
     expect run_command("date -", input: concat([whole_log, "fix 1/1@0 noon\n", cut_line]))
-      == refusal("line 5: {logbook.Problem.bad_time.message}")
+      == refusal("line 5: {logbook.Problem.bad_time.message()}")
     expect run_command("date -", input: concat([whole_log, cut_line, "\n", cut_line]))
       == refusal("the log isn't UTF-8 text")
-    expect run_command("date -") == refusal("line 1: {logbook.Problem.bad_limits.message}")
+    expect run_command("date -") == refusal("line 1: {logbook.Problem.bad_limits.message()}")
   })
 }
 
@@ -172,7 +172,7 @@ test "explain says why a stamp has no date" with scenarios {
         + "Contradictions in this log: 1. A fault that only their runs could expose may remain.\n"
     expect run_command("explain ridge.log 5/1@0").stdout.contains("line 8: encounter 5/1@40")
     expect run_command("explain ridge.log 3/3@0") == refusal("the log has nothing at 3/3@0")
-    expect run_command("explain ridge.log 3") == refusal(logbook.Problem.bad_stamp.message)
+    expect run_command("explain ridge.log 3") == refusal(logbook.Problem.bad_stamp.message())
   })
 }
 
@@ -646,7 +646,7 @@ test "a clock's limit that's changed or too large is refused" with scenarios {
     expect run_command("date -", input: changed)
       == refusal("line 4: this clock already has a different limit")
     expect run_command("date -", input: too_large)
-      == refusal("line 3: {logbook.Problem.bad_clock.message}")
+      == refusal("line 3: {logbook.Problem.bad_clock.message()}")
   })
 }
 

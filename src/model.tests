@@ -92,15 +92,19 @@ pub fn sketch_log(drawn: [Sketch]) -> List<Sketch> {
   // A log in which a logger hears itself is refused as it's read.
   allowed = drawn.filter(sketch => not (sketch.runs() is [a, b] and a.logger == b.logger))
 
-  // So is one that changes a clock's limit, and such a line is made a repeat.
-  settled = allowed.map(sketch => if sketch is :clock(_, _, _) {
-    allowed.first_where(first => first.owner() == sketch.owner()) else panic("it finds itself")
-  } else {
-    sketch
-  })
-
   readings = List.filled_by(model_epoch, slot => Sketch.reading(slot, 0))
-  [Sketch.other(:limits)] + settled + readings
+  lines = [Sketch.other(:limits)] + allowed + readings
+
+  // So is one that changes a clock's limit or a stamp's value, and such a line is made a repeat.
+  lines.map(sketch => lines.first_where(first => sketch.must_repeat(first)) else sketch)
+}
+
+fn Sketch.must_repeat(self, other: Sketch) -> Bool {
+  match self {
+    :clock(_, _, _) => other.owner() == @owner()
+    :reading(slot, _) => other is :reading(at, _) and at == slot
+    :fix(_, _, _) | :encounter(_, _) | :other(_) => false
+  }
 }
 
 // A log in which runs often disagree with several others, some of which their own fixes set aside.
