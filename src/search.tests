@@ -1,6 +1,8 @@
+import random
 import ./chain { cited_lines }
 import ./forest { Plan, simulate }
 import ./logbook
+import ./printed { iso }
 
 test "every cycle between fixes is found at once, from the shortest" {
   graph = Graph.of(logbook.parse("""
@@ -33,4 +35,43 @@ test "passing gains on ends a long search sooner, with the same distances" {
   var search = Search(graph, graph.note_edges, direction)
   while search.improve(graph) {}
   expect search.distances == plain.distances and search.rounds < rounds
+}
+
+const relay_runs = 200
+
+type Leg = Int where 0 <= it < relay_runs
+
+// Four loggers take turns to boot, an hour apart, and each run hears the two before it. The fixes
+// are true, and each has its own error.
+fn relay_log(fixes: [(Leg, u32)], seed: u64) -> Text {
+  var lines =
+    fixes.map(((leg, error)) => "fix {leg % 4}/{leg}@0 {iso(leg * 3600)} error_ms={error}\n")
+  var rng = random.new(seed)
+  for leg in 0..relay_runs {
+    for earlier in max(leg - 2, 0)..leg {
+      counter = rng.below(3600)
+      sent = "{earlier % 4}/{earlier}@{counter + (leg - earlier) * 3600}"
+      lines.push("encounter {leg % 4}/{leg}@{counter} heard {sent}\n")
+    }
+  }
+
+  rng.shuffle(edit lines)
+  "limits drift_ppm=50 delay_ms=200 fix_error_ms=100\n{lines.join("")}"
+}
+
+test "wherever the fixes are, a search takes far fewer rounds than its chains have notes" (
+  exact: Leg,
+  others: List<(Leg, u32)>,
+  seed: u64,
+) {
+  graph = Graph.of(logbook.parse(relay_log(others + [(exact, 0)], seed)))
+  direction = each(Direction.all)
+
+  var plain = Search(graph, graph.note_edges, direction)
+  while plain.improve(graph) { plain.rounds = 0 }
+
+  var search = Search(graph, graph.note_edges, direction)
+  while search.improve(graph) {}
+  expect search.distances == plain.distances
+  expect search.rounds <= 40
 }
