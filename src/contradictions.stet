@@ -88,12 +88,11 @@ fn search_for_cycles(graph: Graph, take edges: List<Edge>) -> List<List<Link>> {
   claim every links in result { all_from(graph.log, links) }
 
   var search = Search(graph, edges, :from_epoch)
-  while search.improve(graph) {
+  loop {
+    has_improved = search.improve(graph)
     cycles = search.cycles(graph)
-    if not cycles.is_empty() { return cycles }
+    if not cycles.is_empty() or not has_improved { return cycles }
   }
-
-  []
 }
 
 // Compares each encounter with the first one of the same two runs. That finds most bad clocks in

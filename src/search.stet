@@ -1,7 +1,7 @@
 // Finds the tightest chains as shortest paths, by Bellman-Ford. A round carries bounds along the
 // whole of each run, so the number of rounds depends on a chain's notes and not on its stamps.
 import ./chain { Link, most_elapsed }
-import ./graph { Edge, Graph, Node }
+import ./graph { Edge, Graph, Node, Track }
 import ./logbook { Logbook }
 import ./records { Run }
 import ./truth { all_from, is_from, touches }
@@ -16,9 +16,14 @@ const unbounded = i128(1) << 120
 // Most searches end within this many rounds, and passing gains on would only slow them down.
 const plain_rounds = 16
 
+// Spreading gains closes long cycles, so it waits until the short ones have had time to close.
+const rounds_before_spreading = 24
+
 pub type Search {
   direction: Direction,
-  edges: List<Edge>,  // turned to lead away from the epoch
+  edges: List<Edge>,       // turned to lead away from the epoch
+  track_of: List<Int>,     // for each node, with the epoch's after the graph's last track
+  exits: List<List<Int>>,  // for each track, the edges that leave it
   distances: List<i128>,
   entered_by: List<Int?>,  // for each node, the edge by which its best path enters its run
   rounds: Size = 0,
@@ -42,39 +47,72 @@ pub fn Search.new(graph: Graph, take edges: List<Edge>, direction: Direction) ->
     for edit edge in edges { swap(edit edge.from, edit edge.to) }
   }
 
+  var track_of = List.filled(graph.node_count(), graph.tracks.size)
+  for index, track in graph.tracks { track_of[track.first..track.last + 1].fill(index) }
+
+  var exits = List.filled(graph.tracks.size + 1, List<Int>())
+  for index, edge in edges { exits[track_of[edge.from]].push(index) }
+
   var distances = List.filled(graph.node_count(), unbounded)
   distances[graph.epoch()] = 0
-  Search { direction, edges, distances, entered_by: List.filled(graph.node_count(), none) }
+  entered_by: List<Int?> = List.filled(graph.node_count(), none)
+  Search { direction, edges, track_of, exits, distances, entered_by }
 }
 
 // Does one round. Returns false once every path is as short as it can be, which never happens if
-// the graph has a negative cycle.
+// there's a negative cycle among the runs.
 pub fn Search.improve(edit self, graph: Graph) -> Bool {
   claim @edges == old @edges
 
   @rounds += 1
   if @rounds > plain_rounds { @pass_on_gains(graph) }
 
-  for track in graph.tracks {
-    for node in track.first..track.last { @follow_clock(graph, node, node + 1) }
-    for node in reverse track.first..track.last { @follow_clock(graph, node + 1, node) }
-  }
+  for track in graph.tracks { @follow_track(graph, track) }
 
-  var has_improved = false
-  for index, edge in @edges {
-    distance = @distances[edge.from] + edge.bound
-    if distance < @distances[edge.to] {
-      has_improved = true
+  var gains = List.filled(graph.tracks.size, i128(0))
+  for index in 0..@edges.size { _ = @follow_edge(graph, index, edit gains) }
 
-      // Moving the epoch would hide every cycle through it but the worst.
-      if edge.to == graph.epoch() { continue }
-      @distances[edge.to] = distance
-      @entered_by[edge.to] = index
-    }
-  }
-
+  has_improved = gains.any(gain => gain > 0)
+  if @rounds > rounds_before_spreading { @spread_gains(graph, gains) }
   has_improved
 }
+
+// Records each track's greatest gain, and returns the edge's track if this one sets its record.
+fn Search.follow_edge(edit self, graph: Graph, index: Int, edit gains: [i128]) -> Int? {
+  edge = @edges[index]
+  gain = @distances[edge.to] - (@distances[edge.from] + edge.bound)
+
+  // Moving the epoch would hide every cycle through it but the worst.
+  if gain <= 0 or edge.to == graph.epoch() { return none }
+  @distances[edge.to] -= gain
+  @entered_by[edge.to] = index
+
+  track = @track_of[edge.to]
+  if gain <= gains[track] { return none }
+  gains[track] = gain
+  track
+}
+
+// Carries gains on to runs whose best paths come from elsewhere, so that a lone fix reaches a whole
+// season in one round. As in Dijkstra's search, the greatest goes first and each run goes once.
+fn Search.spread_gains(edit self, graph: Graph, take gains: List<i128>) {
+  var waiting = Heap<(i128, Int)>(), is_done = List.filled(gains.size, false)
+  for track, gain in gains {
+    if gain > 0 { waiting.push((gain, track), is_greater) }
+  }
+
+  while waiting.pop(is_greater) is some((_, track)) {
+    if is_done[track] { continue }
+    is_done[track] = true
+    @follow_track(graph, graph.tracks[track])
+    for exit in 0..@exits[track].size {
+      next = @follow_edge(graph, @exits[track][exit], edit gains) else continue
+      waiting.push((gains[next], next), is_greater)
+    }
+  }
+}
+
+fn is_greater(a: (i128, Int), b: (i128, Int)) -> Bool { a > b }
 
 // Adds up each best path afresh, from its start. What the last round gained near the start would
 // otherwise move along by one note a round, and a path can be a whole season long.
@@ -98,6 +136,11 @@ fn Search.pass_on_gains(edit self, graph: Graph) {
 fn Search.clock_bound(self, graph: Graph, from: Node, to: Node) -> i128 {
   ticks = Int(graph.stamps[to].counter) - Int(graph.stamps[from].counter)
   most_elapsed(if @direction is :from_epoch { ticks } else { -ticks }, graph.drifts[from])
+}
+
+fn Search.follow_track(edit self, graph: Graph, track: Track) {
+  for node in track.first..track.last { @follow_clock(graph, node, node + 1) }
+  for node in reverse track.first..track.last { @follow_clock(graph, node + 1, node) }
 }
 
 fn Search.follow_clock(edit self, graph: Graph, from: Node, to: Node) {
