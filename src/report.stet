@@ -1,5 +1,6 @@
 // Puts what was found into words.
 import io
+import parallel
 import time
 import ./chain { Link, cited_lines, picos_per_micro }
 import ./checklist { ClockToCheck, clocks_to_check }
@@ -9,11 +10,12 @@ import ./logbook { Logbook, format_note }
 import ./records { Limits }
 
 const micros_per_second = 1_000_000
+const lines_per_batch = 1024
 
 const caution =
   "The dates below avoid these runs, but a fault that only they could expose may remain."
 
-// Writes a line at a time, since a season's report can be far larger than its log.
+// Writes a piece at a time, since a season's report can be far larger than its log.
 pub fn write(log: Logbook, dating: Dating, add: fn([u8]) fails io.Error) {
   proved require identical(dating.log, log)
 
@@ -45,15 +47,20 @@ pub fn write(log: Logbook, dating: Dating, add: fn([u8]) fails io.Error) {
   for clock in clocks { add("  {describe_clock(clock)}\n") }
 
   if undated.size < dating.runs.size { add("\nWhen each run began\n") }
-  for run in dating.runs {
-    if not undated.has(run) {
-      add("  {run}  {describe_verdict(dating.verdict(run.at(0)))}\n")
-    }
-  }
+  dated = dating.runs.filter(run => not undated.has(run))
+  write_lines(dated, add, run => "  {run}  {describe_verdict(dating.verdict(run.at(0)))}\n")
 
   if not log.readings.is_empty() { add("\nReadings\n") }
-  for reading in log.readings {
-    add("  {reading.at}  {reading.value}  {describe_verdict(dating.verdict(reading.at))}\n")
+  write_lines(log.readings, add, reading => {
+    "  {reading.at}  {reading.value}  {describe_verdict(dating.verdict(reading.at))}\n"
+  })
+}
+
+// Writes a line for each item, in order. Tracing and checking long chains is slow, so the cores
+// share that work.
+pub fn write_lines<T>(items: [T], add: fn([u8]) fails io.Error, line_for: pure fn(T) -> Text) {
+  for batch in items.chunks(lines_per_batch) {
+    for line in parallel.map(batch, line_for) { add(line) }
   }
 }
 
@@ -88,7 +95,15 @@ pub fn format_chains(range: DateRange) -> List<Text> {
   if earliest == latest { [latest] } else { [earliest, latest] }
 }
 
-fn format_lines(links: [Link]) -> Text { cited_lines(links).map(line => "{line}").join(">") }
+fn format_lines(links: [Link]) -> Text {
+  var text = ""
+  for index, line in cited_lines(links) {
+    if index > 0 { text.push('>') }
+    text.add_int(line)
+  }
+
+  text
+}
 
 pub fn describe_contradiction(number: Int, contradiction: Contradiction, limits: Limits) -> Text {
   excess = format_seconds(contradiction.excess_picos)

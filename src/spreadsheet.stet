@@ -4,7 +4,7 @@ import io
 import ./dating { Dating, Verdict }
 import ./logbook { Logbook }
 import ./records { Reading }
-import ./report { format_chains, format_date }
+import ./report { format_chains, format_date, write_lines }
 
 const header = "logger,boot,counter,value,time,plus_minus_s,status,chains\n"
 
@@ -12,13 +12,14 @@ pub fn write(log: Logbook, dating: Dating, add: fn([u8]) fails io.Error) {
   proved require identical(dating.log, log)
 
   add(header)
+  write_lines(log.readings, add, reading => format_row(reading, dating.verdict(reading.at)))
+}
 
+fn format_row(reading: Reading, verdict: Verdict) -> Text {
   // A writer that's for people would alter a value that looks like a formula.
   var writer = csv.Writer.for_programs(',', line_ending: :lf)
-  for reading in log.readings {
-    writer.write_row(reading_cells(reading) + verdict_cells(dating.verdict(reading.at)))
-    add(writer.take_text())
-  }
+  writer.write_row(reading_cells(reading) + verdict_cells(verdict))
+  writer.take_text()
 }
 
 fn reading_cells(reading: Reading) -> List<Text> {
