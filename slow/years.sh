@@ -22,4 +22,8 @@ check 0 date "$logs/one.log"
 check 0 date --csv "$logs/one.log"
 check 0 explain "$logs/one.log" 71/1@78300
 
+simulate --run-hours 300 --receivers 0 | sed '1s/drift_ppm=50/drift_ppm=45/' > "$logs/tight.log"
+check 1 date "$logs/tight.log"
+check 1 date --csv "$logs/tight.log"
+
 exit $status
