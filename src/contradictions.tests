@@ -152,3 +152,24 @@ test "one pass finds each pair whose clocks part, whichever is fast and whicheve
     """))
   expect cycles_in_pairs(graph).map(links => cited_lines(links)) == [[2, 4], [3, 6]]
 }
+
+type LongRing = Int where 12 <= it <= 60
+
+test "one search finds every long contradiction, however their lengths differ" (
+  rings: [(LongRing, Bool); 5],
+) {
+  var log = "limits drift_ppm=0 delay_ms=0 fix_error_ms=0\n"
+  for boot, (hops, has_fix) in rings {
+    if has_fix { log.add("fix 0/{boot}@0 2027-01-01T00:00:00Z\n") }
+
+    // Only one encounter is out, so it takes a round a note to close the ring.
+    log.add("encounter 0/{boot}@0 heard 1/{boot}@2\n")
+    for id in 1..hops {
+      log.add("encounter {id}/{boot}@0 heard {(id + 1) % hops}/{boot}@1\n")
+    }
+  }
+
+  cycles = first_cycles(Graph.of(logbook.parse(log)), :notes) else []
+  expect cycles.map(links => cited_lines(links).size).sorted()
+    == rings.map(ring => Int(ring.0)).sorted()
+}

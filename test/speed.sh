@@ -57,6 +57,15 @@ for runs in "" "--run-hours 65535"; do
   done
 done
 
+# Under a limit that's only a little too tight, the contradictions are many and long.
+for fixes in "--receivers 0" "--receivers 1 --fix-hours 2000"; do
+  simulate $fixes --run-hours 300
+  for limit in 42 45 48; do
+    sed "1s/drift_ppm=50/drift_ppm=$limit/" season.log > tight.log
+    check tight.log "$fixes, with a limit of $limit ppm"
+  done
+done
+
 # Trying every two of these would take minutes. Only the last two disagree.
 awk 'BEGIN {
   print "limits drift_ppm=50 delay_ms=200 fix_error_ms=100"
