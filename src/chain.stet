@@ -239,3 +239,10 @@ pub fn cited_lines(links: [Link]) -> List<Int> {
     :clock(_, _, _) | :reboot(_) => none
   })
 }
+
+pub fn crosses_reboot(links: [Link]) -> Bool { links.any(link => link is :reboot(_)) }
+
+// The runs that these links start in. For a cycle, that's all of its runs.
+pub fn starting_runs(links: [Link]) -> Set<Run> {
+  Set.of(links.filter_map(link => if link.start() is :tick(stamp) { stamp.run } else { none }))
+}

@@ -1,5 +1,5 @@
 // Finds the notes that can't all be true.
-import ./chain { Link, leading_to }
+import ./chain { Link, crosses_reboot, leading_to, starting_runs }
 import ./disagreements { Disagreement, disputed_runs, is_disputed, lists_all }
 import ./evidence { Contradiction, is_suspect }
 import ./graph { Edge, Graph }
@@ -9,6 +9,8 @@ import ./truth { all_from, is_from }
 
 // Narrow searches go first, so that a run whose own fixes disagree takes no other run down with it.
 type Scope = fixes | pairs | notes | notes_and_reboots
+
+const short_search_rounds = 8
 
 // Sets aside the runs of one contradiction after another, until what's left of the graph could all
 // be true. A chain doesn't show which of its notes or clocks is wrong, so all of its runs go.
@@ -83,15 +85,32 @@ fn first_cycles(graph: Graph, scope: Scope) -> List<List<Link>>? {
 }
 
 // Stops at the first round that closes a cycle, which favors short chains and so spares more runs.
+// A long search is too costly to repeat for every few cycles, so it cuts them out and goes on.
 fn search_for_cycles(graph: Graph, take edges: List<Edge>) -> List<List<Link>> {
   proved require every edge in edges { is_from(graph.log, edge.link) }
   claim every links in result { all_from(graph.log, links) }
 
   var search = Search(graph, edges, :from_epoch)
+  var found = List<List<Link>>(), cut = Set<Run>()
   loop {
     has_improved = search.improve(graph)
     cycles = search.cycles(graph)
-    if not cycles.is_empty() or not has_improved { return cycles }
+    if cycles.is_empty() {
+      if has_improved { continue }
+      return found
+    }
+
+    // With these boots set aside, those around them are compared, which takes new edges.
+    needs_new_edges = cycles.any(links => crosses_reboot(links))
+    if search.rounds <= short_search_rounds or needs_new_edges { return found + cycles }
+
+    for links in cycles.sorted_by(cycle => cycle.size) {
+      if cut.has_any(starting_runs(links)) { continue }
+      cut.add_all(starting_runs(links))
+      found.push(links)
+    }
+
+    search.cut_out(graph, cut)
   }
 }
 

@@ -1,7 +1,8 @@
 // The two things that chains can show: a date range and a contradiction. A search proposes the
 // chains, but only this module can make either, and it works their numbers out afresh.
 import ./chain {
-  Link, event_follows_tick, longest_tick, seconds_rounded_down, seconds_rounded_up, total_bound,
+  Link, crosses_reboot, event_follows_tick, longest_tick, starting_runs, seconds_rounded_down,
+  seconds_rounded_up, total_bound,
 }
 import ./records { Limits, Run, Stamp }
 import ./truth { History, all_hold, joins, passes_through, shows }
@@ -55,8 +56,6 @@ pub fn DateRange.of(
   DateRange { at, limits: proof_only(limits), earliest, latest, earliest_chain, latest_chain }
 }
 
-fn crosses_reboot(links: [Link]) -> Bool { links.any(link => link is :reboot(_)) }
-
 // In seconds, with the middle counted from 1970.
 pub data ErrorBar { middle: i128, plus_minus: i128 }
 
@@ -100,5 +99,5 @@ pub spec fn is_suspect(found: [Contradiction], run: Run) -> Bool {
 pub fn Contradiction.runs(self) -> Set<Run> {
   claim every run: Run { result.has(run) == passes_through(@links, run) }
 
-  Set.of(@links.filter_map(link => if link.start() is :tick(stamp) { stamp.run } else { none }))
+  starting_runs(@links)
 }

@@ -26,7 +26,7 @@ pub type Search {
   exits: List<List<Int>>,  // for each track, the edges that leave it
   distances: List<i128>,
   entered_by: List<Int?>,  // for each node, the edge by which its best path enters its run
-  rounds: Size = 0,
+  pub readonly rounds: Size = 0,
 }
 
 pub spec fn Search.is_over(self, log: Logbook) -> Bool {
@@ -151,6 +151,23 @@ fn Search.follow_clock(edit self, graph: Graph, from: Node, to: Node) {
   }
 }
 
+// Lets the search for cycles go on without these runs. The paths that came through them keep their
+// distances, which hides no cycle among the other runs, but only a new search is sure to find those
+// between fixes.
+pub fn Search.cut_out(edit self, graph: Graph, runs: Set<Run>) {
+  claim if (old self).is_over(graph.log) { @is_over(graph.log) }
+
+  is_cut = graph.tracks.map(track => runs.has(track.run)) + [false]
+  for edit edge in @edges {
+    // No path is shortened by an edge that's this long.
+    if is_cut[@track_of[edge.from]] { edge.bound = 2 * unbounded }
+  }
+
+  for edit entry in @entered_by {
+    if entry is some(index) and is_cut[@track_of[@edges[index].from]] { entry = none }
+  }
+}
+
 // The negative cycles that the best paths have closed so far.
 pub fn Search.cycles(self, graph: Graph) -> List<List<Link>> {
   claim if @is_over(graph.log) {
@@ -193,7 +210,8 @@ fn Search.cycles_between_fixes(self, graph: Graph) -> List<List<Link>> {
   var cycles = List<List<Link>>()
   for edge in @edges {
     if edge.to == graph.epoch() and @distances[edge.from] + edge.bound < 0 {
-      links = @chain(graph, graph.epoch(), edge.from) else panic("only a fix bounds a time")
+      // The path may have come through a run that has been cut out since.
+      links = @chain(graph, graph.epoch(), edge.from) else continue
       cycles.push(links + [edge.link])
     }
   }
