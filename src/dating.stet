@@ -87,6 +87,9 @@ pub fn Dating.of(log: Logbook) -> Dating {
   contradiction_numbers = number_runs(found)
   anchored = anchored_runs(log, found)
   doubts = Doubts.of(found, pairs)
+
+  // No chain reaches these runs, so searching them would only take time.
+  graph.set_aside(Set.of(runs).difference(anchored))
   earliest = tightest_chains(graph, :to_epoch)
   latest = tightest_chains(graph, :from_epoch)
   Dating {

@@ -19,13 +19,16 @@ const plain_rounds = 16
 // Spreading gains closes long cycles, so it waits until the short ones have had time to close.
 const rounds_before_spreading = 24
 
+// An edge's position, and its start again, so that tracing a path needn't wait to load each edge.
+data Entry { index: Int, from: Node }
+
 pub type Search {
   direction: Direction,
   edges: List<Edge>,       // turned to lead away from the epoch
   track_of: List<Int>,     // for each node, with the epoch's after the graph's last track
   exits: List<List<Int>>,  // for each track, the edges that leave it
   distances: List<i128>,
-  entered_by: List<Int?>,  // for each node, the edge by which its best path enters its run
+  entered_by: List<Entry?>,  // for each node, the edge by which its best path enters its run
   pub readonly rounds: Size = 0,
 }
 
@@ -55,7 +58,7 @@ pub fn Search.new(graph: Graph, take edges: List<Edge>, direction: Direction) ->
 
   var distances = List.filled(graph.node_count(), unbounded)
   distances[graph.epoch()] = 0
-  entered_by: List<Int?> = List.filled(graph.node_count(), none)
+  entered_by: List<Entry?> = List.filled(graph.node_count(), none)
   Search { direction, edges, track_of, exits, distances, entered_by }
 }
 
@@ -85,7 +88,7 @@ fn Search.follow_edge(edit self, graph: Graph, index: Int, edit gains: [i128]) -
   // Moving the epoch would hide every cycle through it but the worst.
   if gain <= 0 or edge.to == graph.epoch() { return none }
   @distances[edge.to] -= gain
-  @entered_by[edge.to] = index
+  @entered_by[edge.to] = Entry { index, from: edge.from }
 
   track = @track_of[edge.to]
   if gain <= gains[track] { return none }
@@ -120,10 +123,10 @@ fn Search.pass_on_gains(edit self, graph: Graph) {
   var is_seen = List.filled(graph.node_count(), false), path = List<(Node, Int)>()
   for end in 0..graph.node_count() {
     var node = end
-    while not is_seen[node] and @entered_by[node] is some(index) {
+    while not is_seen[node] and @entered_by[node] is some(entry) {
       is_seen[node] = true
-      path.push((node, index))
-      node = @edges[index].from
+      path.push((node, entry.index))
+      node = entry.from
     }
 
     while path.pop() is some((next, index)) {
@@ -164,7 +167,7 @@ pub fn Search.cut_out(edit self, graph: Graph, runs: Set<Run>) {
   }
 
   for edit entry in @entered_by {
-    if entry is some(index) and is_cut[@track_of[@edges[index].from]] { entry = none }
+    if entry?.from is some(from) and is_cut[@track_of[from]] { entry = none }
   }
 }
 
@@ -187,9 +190,9 @@ fn Search.cycles_among_runs(self, graph: Graph) -> List<List<Link>> {
   var reached_from: List<Node?> = List.filled(graph.node_count(), none)
   for start in 0..graph.node_count() {
     var node = start
-    while reached_from[node] is none and @entered_by[node] is some(index) {
+    while reached_from[node] is none and @entered_by[node] is some(entry) {
       reached_from[node] = start
-      node = @edges[index].from
+      node = entry.from
     }
 
     if reached_from[node] == start {
@@ -232,7 +235,8 @@ pub fn Search.chain(self, graph: Graph, origin: Node, destination: Node) -> List
 
   var links = List<Link>(), node = destination
   loop {
-    edge = @edges[try @entered_by[node]]
+    Entry { index, from } = try @entered_by[node]
+    edge = @edges[index]
     if edge.to != node {
       (entry, exit) = (graph.stamps[edge.to], graph.stamps[node])
       if entry.run != exit.run { panic("a clock carries a path only along its own run") }
@@ -243,7 +247,7 @@ pub fn Search.chain(self, graph: Graph, origin: Node, destination: Node) -> List
     }
 
     links.push(edge.link)
-    node = edge.from
+    node = from
     if node == origin { break }
   }
 
