@@ -162,6 +162,9 @@ pub spec fn Graph.avoids(self, run: Run) -> Bool {
 pub fn Graph.set_aside(edit self, runs: Set<Run>) {
   claim identical(@log, old @log)
   claim every run in runs { @avoids(run) }
+  claim every run: Run {
+    if (old self).avoids(run) { @avoids(run) }
+  }
 
   @tracks.retain(track => not runs.has(track.run))
   @note_edges.retain(
