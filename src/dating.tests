@@ -1,5 +1,6 @@
 import time
 import ./chain { cited_lines }
+import ./forest { Plan, simulate }
 import ./logbook
 import ./model {
   Model, Quarrel, Sketch, avoiding, could_be_true, disagreeing, is_disputed_in, log_text,
@@ -112,3 +113,28 @@ test "verdicts match the model's, and ranges are as narrow" (drawn: List<Sketch>
 }
 
 test "so they do when many runs disagree" (quarrel: Quarrel) { check_against_model(quarrel.log()) }
+
+// The model's logs are too small for a search to cut its cycles out and go on.
+test "what a season's long contradictions leave could all be true, and gives the same ranges" {
+  plan = Plan { seed: each(1, 2, 3), days: 60, run_hours: 300, false_fixes: each(0, 20) }
+  var log = logbook.parse(simulate(plan).log())
+  log.limits.defaults.drift_ppm = 44
+  dating = Dating.of(log)
+  expect not dating.contradictions.is_empty()
+
+  suspects = dating.contradictions.flat_map(found => found.runs().keys())
+  log.notes.retain(kept => match kept.note {
+    :fix(fix) => not suspects.has(fix.at.run)
+    :encounter(met) => not suspects.has(met.heard.run) and not suspects.has(met.sent.run)
+  })
+
+  rest = Dating.of(log)
+  expect rest.contradictions.is_empty()
+  for run in rest.runs {
+    expect dating.seconds_at(run.at(0)) == rest.seconds_at(run.at(0))
+  }
+}
+
+fn Dating.seconds_at(self, at: Stamp) -> (i128, i128)? {
+  if @verdict(at) is :dated(range, _) { (range.earliest, range.latest) } else { none }
+}
