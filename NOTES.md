@@ -1,10 +1,7 @@
 # Notes
 
 ## Open questions about the spec
-- **Should the table disarm a value that looks like a formula?** A value can be any word, and a
-  spreadsheet may run one such as `=1+1`. The ticket says that `value` is the reading's value, so it's
-  written unchanged, and README.md warns of it. A `'` before it would stop that, but would change the
-  value for other programs.
+None.
 
 ## Rules that must always hold
 1. If each clock keeps its own limit, and each note is true within its own error, my reading's true

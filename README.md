@@ -17,8 +17,13 @@ reading a date range with the chain that supports it.
 `simulate --help` lists the options, and `-` reads a log from standard input. The exit code is 1 if
 notes contradict each other, or a trial has a range that misses or a reading that's lost. It's 2 for
 bad input. A hundred loggers' year, of 700,000 readings, is dated in a few seconds, even if its runs
-last all year, ten clocks are bad, or every run has a clock line. With no fixes, with false ones, or
-with limits that differ widely from run to run, it can take twenty.
+last all year, ten clocks are bad, or every run has a clock line. With one fix or none, with false
+ones, or with limits that are too tight or differ widely from run to run, it can take twenty, on four
+cores. Two things can take longer:
+- **Printing long chains** takes 10 to 15 s of processor time for each gigabyte, which the cores
+  share. A year of 12-hour runs with one fix has 2.4 GB, which is half a minute on one core. `explain`
+  doesn't pay for that.
+- **Boot numbers that go backward** for dozens of one logger's boots can make the year take forty.
 
 A large forest falls behind when about 70% of packets are lost. With `--loggers 100 --loss 70`, 80% of
 the readings are still in the forest when the season ends. At `--loss 60` it's 2%.
@@ -51,6 +56,10 @@ and `explain` cite them at each step of that clock. `error_ms`, from 0 to 429496
 Every line has to end with a newline, so that a log that's cut off inside a line is refused. A cut
 between lines can't be seen.
 
+A logger takes one reading at a stamp, so a log with two different values at one stamp is refused, and
+both lines are named. A boot number may have been used twice, as when two seasons' logs are joined,
+so date them separately. Values are compared as text, and an exact repeat is reported again.
+
 ## The report
 [examples/ridge.report](examples/ridge.report) lists that log's contradictions, the runs that can't
 be dated, when the others began, and then every reading:
@@ -75,9 +84,28 @@ A run that disagrees with runs of two or more other loggers is *disputed*, and i
 contradiction has it yet, it gets one more. Being listed sets no other run aside.
 
 So some faults can still give wrong dates. A false note or a bad clock goes unnoticed if nothing
-contradicts it. A bad clock that only one logger disputes may be dated, and a longer chain through a
-run that's set aside isn't reported. In `trial --bad-clocks 1`, over seeds 0 to 99, 120 of 2.8 million
-readings miss their true times, and 20% get no date.
+contradicts it. A bad clock that only one logger disputes may be dated, with a mark, and a longer
+chain through a run that's set aside isn't reported. In `trial --bad-clocks 1`, over seeds 0 to 99,
+120 of 2.8 million readings miss their true times, and 20% get no date.
+
+## Doubtful dates
+A date is *marked* if the report gives cause to doubt it. The mark follows its chains, in the report
+and on `explain`'s first line, and is its `status` in the table:
+
+    5/1@0  20.2  2027-03-05T05:09:57Z to 2027-03-05T05:10:03Z  chain 8>9  doubtful fix
+
+- **`doubtful fix`:** one of its chains begins at a fix of a logger whose fixes are cited in two or
+  more contradictions. That receiver may always be wrong, as if set to another time zone, or it may be
+  the good one that a bad one contradicts. The log can't show which, so check each receiver that the
+  contradictions cite against a time that you know. Correct or delete *all* of the bad one's fixes,
+  even those that aren't cited, and date the log again.
+- **`doubtful clock`:** its run, or a run on one of its chains, is in a pair that disagrees. Find
+  [the bad clock](#finding-a-bad-clock) and state its limit, or delete the pair's false line, and date
+  the log again. A date that could have both marks gets only `doubtful fix`.
+
+Until then, don't rely on a marked date's range. It still counts as dated, in the report's totals and
+in `trial`. **An unmarked date can still be wrong,** since a false fix or a bad clock may be
+contradicted too seldom for a mark, or not at all.
 
 ## The table
 `date --csv LOG` prints a table in place of the report, and takes about as long. It's ordinary CSV in
@@ -90,6 +118,7 @@ UTF-8, with a newline alone after each line. Its rows are the report's readings,
 
 `time` is the middle of the range, rounded down to a second. `plus_minus_s` is half its width, rounded
 up, so the error bar covers the whole range. `chains` and a contradiction's number are the report's.
+A marked date has `doubtful fix` or `doubtful clock` in place of `dated`.
 
 The exit code is the report's too. If the log has contradictions, a line on standard error says how
 many, since they may not show in any row. Leave out `--csv` to see them.
@@ -141,6 +170,8 @@ Ranges:
   one run to another, so boots with different numbers are never taken for one run.
 - A reading is dated just when a chain reaches it from a fix without touching a run that's set aside.
   Neither of its range's chains touches such a run.
+- A date gets each mark just when the rule above says, going by its chains and by the contradictions
+  and pairs that were found.
 
 Contradictions:
 - There are no false alarms. The notes, clock limits and order of boots on a contradiction's chain
@@ -160,14 +191,16 @@ The log:
 - A note that a chain cites is on the line that it gives. A clock's limit is cited by its first line.
 - A run's limit is its own line's, or else its logger's, or else the log's. A clock line changes the
   slack of a chain's steps only in the runs that it names.
-- A log is refused if it doesn't end with a newline, or gives a logger or a run two different limits.
+- A log is refused if it doesn't end with a newline, gives a logger or a run two different limits, or
+  has two different values at one stamp.
 
 What these proofs leave out:
 - **They show that the program allows enough slack, and not that it allows no more.** Rounding is
   proved to add under 10 ms to a clock's step, however long. But it's only tested that ranges are
   narrow, that a tighter limit takes effect, and that contradictory notes are always noticed.
 - **They take a logger's number and its boot number to name one run.** If a replaced logger or a
-  second season uses them again, the two are read as one run, and may get wrong dates with no warning.
+  second season uses them again, the two are read as one run, and may get wrong dates with no warning
+  unless two of their readings differ at one stamp.
 - **They don't cover text.** What the words of a line mean, and all that's printed, are only tested.
 - **They cover only the calls that return.** Three things are checked on every call: that both chains
   were found for a reading that should have a date, that each chain joins up and no range uses the
@@ -194,8 +227,11 @@ and not of the simulated forest. It doesn't say that a record ever arrives. It s
 - An encounter gets no more slack than the limits and a whole tick at each end call for, so that no
   disagreement hides in it. A fix gets no more than its own error and its tick.
 - How many loggers each clock to check has met and disagrees with, and that list's order.
-- A season with false fixes, bad clocks, no fixes, year-long runs or a clock line for every run takes
-  at most six times as long as a clean one. Those lines' limits are within 20 ppm of each other.
+- A season with false fixes, bad clocks, no fixes, a limit that's a little too tight, year-long runs or
+  a clock line for every run takes at most six times as long as a clean one. Those lines' limits are
+  within 20 ppm of each other. [slow/years.sh](slow/years.sh), which is run by hand, holds a year with one
+  fix and a year with a tight limit to twenty seconds.
+- The report, the table and `explain` print the same mark, and a log with no contradiction has none.
 - What `date` and `explain` print. For those logs, the tests read the text back, follow each chain,
   contradiction and listed pair by its line numbers, and compare every date and count with the model.
   They check that every reading is there, in order. For simulated seasons, they compare the printed
@@ -217,5 +253,6 @@ and not of the simulated forest. It doesn't say that a record ever arrives. It s
 | records, logbook | what's recorded, and the log's text |
 | graph, search, anchors, contradictions, dating | finding chains |
 | disagreements, corners, checklist | finding the runs whose encounters disagree, and the clocks to check |
+| doubts | marking the dates that are doubtful |
 | chain, evidence, truth | the proved arithmetic that turns chains into dates |
 | report, spreadsheet, explanation, main | the command |
