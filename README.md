@@ -227,10 +227,11 @@ and not of the simulated forest. It doesn't say that a record ever arrives. It s
 - An encounter gets no more slack than the limits and a whole tick at each end call for, so that no
   disagreement hides in it. A fix gets no more than its own error and its tick.
 - How many loggers each clock to check has met and disagrees with, and that list's order.
-- A season with false fixes, bad clocks, no fixes, a limit that's a little too tight, year-long runs or
-  a clock line for every run takes at most six times as long as a clean one. Those lines' limits are
-  within 20 ppm of each other. [slow/years.sh](slow/years.sh), which is run by hand, holds a year with one
-  fix and a year with a tight limit to twenty seconds.
+- A season with false fixes, bad clocks, no fixes, year-long runs or a clock line for every run takes
+  at most six times as long as a clean one. Those lines' limits are within 20 ppm of each other. So
+  does one whose limit is a little too tight, apart from printing its chains.
+- A hundred loggers' year with one fix, and one with a tight limit, take under twenty seconds. That's
+  [slow/years.sh](slow/years.sh), which is run by hand.
 - The report, the table and `explain` print the same mark, and a log with no contradiction has none.
 - What `date` and `explain` print. For those logs, the tests read the text back, follow each chain,
   contradiction and listed pair by its line numbers, and compare every date and count with the model.

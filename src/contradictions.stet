@@ -100,8 +100,8 @@ fn search_for_cycles(graph: Graph, take edges: List<Edge>) -> List<List<Link>> {
       return found
     }
 
-    // With these boots set aside, those around them are compared, which takes new edges. Adding
-    // them to this search would close far longer cycles than a new search does.
+    // With these boots set aside, those around them are compared, which takes new edges. In this
+    // search, those would close far longer cycles than they do in a new one.
     needs_new_edges = cycles.any(links => crosses_reboot(links))
     if search.rounds <= short_search_rounds or needs_new_edges { return found + cycles }
 

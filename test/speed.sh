@@ -3,10 +3,10 @@
 # A table has to take about as long as a report.
 set -eu
 
-# Prints the milliseconds of processor time that it takes to date a log.
+# Prints the milliseconds of processor time that it takes to run a command.
 cost_of() {
   local code=0 TIMEFORMAT=%3U
-  { time "$PROGRAM" date "$@" > /dev/null 2> err || code=$?; } 2> seconds
+  { time "$PROGRAM" "$@" > /dev/null 2> err || code=$?; } 2> seconds
   [ "$code" -le 1 ] || { cat err >&2; exit 1; }
   echo $((10#$(tr -cd 0-9 < seconds)))
 }
@@ -14,16 +14,19 @@ cost_of() {
 simulate() { "$PROGRAM" simulate --loggers 24 --days 365 "$@" > season.log; }
 
 simulate
-clean_cost=$(cost_of season.log)
+clean_cost=$(cost_of date season.log)
 status=0
 
-check() {
-  cost=$(cost_of "$1")
-  echo "$cost ms against $clean_cost ms: $2"
+# Takes a title, and then the arguments.
+check_command() {
+  cost=$(cost_of "${@:2}")
+  echo "$cost ms against $clean_cost ms: $1"
   [ "$cost" -le $((6 * clean_cost)) ] || { echo "  that's too slow"; status=1; }
 }
 
-table_cost=$(cost_of --csv season.log)
+check() { check_command "$2" date "$1"; }
+
+table_cost=$(cost_of date --csv season.log)
 echo "$table_cost ms against $clean_cost ms: the table"
 [ "$table_cost" -le $((3 * clean_cost)) ] || { echo "  that's too slow"; status=1; }
 
@@ -57,12 +60,13 @@ for runs in "" "--run-hours 65535"; do
   done
 done
 
-# Under a limit that's only a little too tight, the contradictions are many and long.
+# Under a limit that's only a little too tight, the contradictions are many and long. With few
+# fixes a report is ten times the clean one's size, so this times explain, which searches as much.
 for fixes in "--receivers 0" "--receivers 1 --fix-hours 2000"; do
   simulate $fixes --run-hours 300
   for limit in 42 45 48; do
     sed "1s/drift_ppm=50/drift_ppm=$limit/" season.log > tight.log
-    check tight.log "$fixes, with a limit of $limit ppm"
+    check_command "$fixes, with a limit of $limit ppm" explain tight.log 1/1@0
   done
 done
 
