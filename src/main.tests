@@ -1130,3 +1130,187 @@ test "a value may be repeated, and may differ at another logger, boot or counter
     expect run_command("date --csv -", input: log) == CommandResult { stdout: expected }
   })
 }
+
+test "the table quotes a value only if CSV needs it" with scenarios {
+  log = """
+    limits drift_ppm=0 delay_ms=0 fix_error_ms=0
+    fix 1/1@0 2027-03-05T12:00:10.5Z
+    reading 1/1@0 23,9
+    reading 1/1@60 2"
+    reading 1/1@120 =1+1
+
+    """
+  expected = """
+    logger,boot,counter,value,time,plus_minus_s,status,chains
+    1,1,0,"23,9",2027-03-05T12:00:10Z,2,dated,2
+    1,1,60,"2\"\"\",2027-03-05T12:01:10Z,2,dated,2
+    1,1,120,=1+1,2027-03-05T12:02:10Z,2,dated,2
+
+    """
+  with_tool(() => {
+    expect run_command("date --csv -", input: log) == CommandResult { stdout: expected }
+  })
+}
+
+test "--csv exits with 1 for a contradiction, though every row is dated" with scenarios {
+  log = """
+    limits drift_ppm=50 delay_ms=200 fix_error_ms=100
+    fix 1/1@0 2027-03-01T00:00:00Z
+    fix 1/1@100 2027-03-01T01:00:00Z
+    fix 2/1@0 2027-03-02T00:00:00Z
+    reading 2/1@7200 19.7
+
+    """
+  expected = """
+    logger,boot,counter,value,time,plus_minus_s,status,chains
+    2,1,7200,19.7,2027-03-02T02:00:00Z,2,dated,4
+
+    """
+  with_tool(() => {
+    expect run_command("date --csv -", input: log)
+      == CommandResult { exit_code: 1, stdout: expected, stderr: table_warning(1) }
+  })
+}
+
+test "explain spells out a contradiction that rests on the order of boots" with scenarios {
+  log = """
+    limits drift_ppm=0 delay_ms=0 fix_error_ms=0
+    fix 1/1@7200 2027-01-01T02:00:00Z
+    fix 1/5@3600 2027-01-01T02:30:00Z
+    reading 1/5@0 20.1
+
+    """
+  expected = """
+    1/5@0  no date: its run is in contradiction 1
+
+    Contradiction 1: these disagree by 1799 s more than the limits allow
+      line 3: fix 1/5@3600 2027-01-01T02:30:00.000Z
+      the clock of 1/5 counted from 0 to 3600
+      1/5 booted after 1/1@7200
+      line 2: fix 1/1@7200 2027-01-01T02:00:00.000Z
+
+    Contradictions in this log: 1. A fault that only their runs could expose may remain.
+
+    """
+  with_tool(() => {
+    expect run_command("explain - 1/5@0", input: log)
+      == CommandResult { exit_code: 1, stdout: expected }
+  })
+}
+
+test "a boot between two dated ones is reported with no date" with scenarios {
+  log = """
+    limits drift_ppm=50 delay_ms=200 fix_error_ms=100
+    fix 1/1@0 2027-03-01T00:00:00Z
+    fix 1/1@864000 2027-03-11T00:00:20Z
+    fix 1/3@0 2027-03-13T00:00:00Z
+    reading 1/1@432000 21.5
+    reading 1/2@0 21.6
+
+    """
+  expected = """
+    Readings dated: 1 of 2
+    Runs dated: 2 of 3
+    Contradictions: 0
+
+    Runs that can't be dated
+      1/2  no date: no usable chain of notes reaches a satellite fix
+
+    When each run began
+      1/1  2027-02-28T23:59:58Z to 2027-03-01T00:00:02Z  chain 2
+      1/3  2027-03-12T23:59:58Z to 2027-03-13T00:00:02Z  chain 4
+
+    Readings
+      1/1@432000  21.5  2027-03-05T23:59:57Z to 2027-03-06T00:00:23Z  chains 3 and 2
+      1/2@0  21.6  no date: no usable chain of notes reaches a satellite fix
+
+    """
+  with_tool(() => {
+    expect run_command("date -", input: log) == CommandResult { stdout: expected }
+  })
+}
+
+test "a log may have a byte-order mark, CR LF, a time zone and a leap second" with scenarios {
+  log = """
+    \u{feff}limits drift_ppm=50 delay_ms=200 fix_error_ms=100
+    fix 1/1@0 2027-03-05T07:00:00-05:00
+    fix 2/1@0 2027-06-30T23:59:60Z
+    reading 1/1@0 24.1°
+    reading 2/1@0 24.2°
+
+    """
+  expected = """
+    logger,boot,counter,value,time,plus_minus_s,status,chains
+    1,1,0,24.1°,2027-03-05T12:00:00Z,2,dated,2
+    2,1,0,24.2°,2027-07-01T00:00:00Z,2,dated,3
+
+    """
+  with_tool(() => {
+    expect run_command("date --csv -", input: log.replace("\n", "\r\n"))
+      == CommandResult { stdout: expected }
+  })
+}
+
+// Four loggers take turns to boot, a day apart.
+fn run_on_day(day: Int) -> Text { "{day % 4 + 1}/{day / 4 + 1}" }
+
+test "a row has the whole of a chain through forty encounters" with scenarios {
+  var log = "limits drift_ppm=50 delay_ms=200 fix_error_ms=100\n"
+  for day in 0..40 {
+    log.add("encounter {run_on_day(day + 1)}@900 heard {run_on_day(day)}@87300\n")
+  }
+
+  log.add("fix 1/11@900 2027-04-10T00:15:00Z\nreading 1/1@0 20.1\n")
+
+  chain = List.filled_by(41, step => "{42 - step}").join(">")
+  expected = """
+    logger,boot,counter,value,time,plus_minus_s,status,chains
+    1,1,0,20.1,2027-02-28T23:59:56Z,218,dated,{chain}
+
+    """
+  with_tool(() => {
+    expect run_command("date --csv -", input: log) == CommandResult { stdout: expected }
+  })
+}
+
+test "a ring of twelve runs is set aside, and passes no time on" with scenarios {
+  var log = "limits drift_ppm=0 delay_ms=0 fix_error_ms=0\nencounter 1/1@0 heard 2/1@2\n"
+  for logger in 2..=12 {
+    log.add("encounter {logger}/1@0 heard {logger % 12 + 1}/1@1\n")
+  }
+
+  log.add("""
+    fix 20/1@0 2027-03-01T00:00:00Z
+    encounter 20/1@0 heard 1/1@0
+    encounter 21/1@0 heard 6/1@0
+    reading 6/1@0 20.1
+    reading 20/1@0 20.2
+    reading 21/1@0 20.3
+
+    """)
+
+  expected = """
+    logger,boot,counter,value,time,plus_minus_s,status,chains
+    6,1,0,20.1,,,contradiction 1,
+    20,1,0,20.2,2027-03-01T00:00:00Z,1,dated,14
+    21,1,0,20.3,,,unanchored,
+
+    """
+  with_tool(() => {
+    expect run_command("date --csv -", input: log)
+      == CommandResult { exit_code: 1, stdout: expected, stderr: table_warning(1) }
+  })
+}
+
+test "explain refuses a counter that the log doesn't have, even in a dated run" with scenarios {
+  log = """
+    limits drift_ppm=50 delay_ms=200 fix_error_ms=100
+    fix 1/1@0 2027-03-01T00:00:00Z
+    reading 1/1@3600 20.1
+
+    """
+  with_tool(() => {
+    expect run_command("explain - 1/1@1800", input: log)
+      == refusal("the log has nothing at 1/1@1800")
+  })
+}
