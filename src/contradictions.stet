@@ -10,8 +10,6 @@ import ./truth { all_from, is_from }
 // Narrow searches go first, so that a run whose own fixes disagree takes no other run down with it.
 type Scope = fixes | pairs | notes | notes_and_reboots
 
-const short_search_rounds = 8
-
 // Sets aside the runs of one contradiction after another, until what's left of the graph could all
 // be true. A chain doesn't show which of its notes or clocks is wrong, so all of its runs go.
 // The runs that two other loggers dispute go too.
@@ -103,7 +101,7 @@ fn search_for_cycles(graph: Graph, take edges: List<Edge>) -> List<List<Link>> {
     // With these boots set aside, those around them are compared, which takes new edges. In this
     // search, those would close far longer cycles than they do in a new one.
     needs_new_edges = cycles.any(links => crosses_reboot(links))
-    if search.rounds <= short_search_rounds or needs_new_edges { return found + cycles }
+    if not search.has_begun(:cutting_out) or needs_new_edges { return found + cycles }
 
     for links in cycles.sorted_by(cycle => cycle.size) {
       if cut.has_any(starting_runs(links)) { continue }

@@ -1,9 +1,11 @@
 // Finds the tightest chains as shortest paths, by Bellman-Ford. A round carries bounds along the
 // whole of each run, so the number of rounds depends on a chain's notes and not on its stamps.
+// A long search also uses the speed-ups that speedups.stet lists.
 import ./chain { Link, most_elapsed }
 import ./graph { Edge, Graph, Node, Track }
 import ./logbook { Logbook }
 import ./records { Run }
+import ./speedups { Speedup }
 import ./truth { all_from, is_from, touches }
 
 // Chains from the epoch give latest times, and chains to it give earliest ones.
@@ -12,12 +14,6 @@ pub type Direction = from_epoch | to_epoch
 // This is far above any chain's bound. It's treated as an ordinary distance, so that the search
 // also finds contradictions among runs that no fix reaches.
 const unbounded = i128(1) << 120
-
-// Most searches end within this many rounds, and passing gains on would only slow them down.
-const plain_rounds = 16
-
-// Spreading gains closes long cycles, so it waits until the short ones have had time to close.
-const rounds_before_spreading = 24
 
 // An edge's position, and its start again, so that tracing a path needn't wait to load each edge.
 data Entry { index: Int, from: Node }
@@ -29,7 +25,7 @@ pub type Search {
   exits: List<List<Int>>,  // for each track, the edges that leave it
   distances: List<i128>,
   entered_by: List<Entry?>,  // for each node, the edge by which its best path enters its run
-  pub readonly rounds: Size = 0,
+  rounds: Size = 0,
 }
 
 pub spec fn Search.is_over(self, log: Logbook) -> Bool {
@@ -68,16 +64,23 @@ pub fn Search.improve(edit self, graph: Graph) -> Bool {
   claim @edges == old @edges
 
   @rounds += 1
-  if @rounds > plain_rounds { @pass_on_gains(graph) }
+  if @has_begun(:remeasuring) { @remeasure_paths(graph) }
+  gains = @plain_round(graph) else return false
+  if @has_begun(:spreading) { @spread_gains(graph, gains) }
+  true
+}
 
+pub fn Search.has_begun(self, speedup: Speedup) -> Bool { @rounds > speedup.after_round }
+
+// Follows every clock and then every edge. Returns each track's gain, which is the most that an
+// edge shortened a path into it, or none if no track gained.
+fn Search.plain_round(edit self, graph: Graph) -> List<i128>? {
   for track in graph.tracks { @follow_track(graph, track) }
 
   var gains = List.filled(graph.tracks.size, i128(0))
   for index in 0..@edges.size { _ = @follow_edge(graph, index, edit gains) }
 
-  has_improved = gains.any(gain => gain > 0)
-  if @rounds > rounds_before_spreading { @spread_gains(graph, gains) }
-  has_improved
+  if gains.any(gain => gain > 0) { gains } else { none }
 }
 
 // Records each track's greatest gain, and returns the edge's track if this one sets its record.
@@ -119,7 +122,7 @@ fn is_greater(a: (i128, Int), b: (i128, Int)) -> Bool { a > b }
 
 // Adds up each best path afresh, from its start. What the last round gained near the start would
 // otherwise move along by one note a round, and a path can be a whole season long.
-fn Search.pass_on_gains(edit self, graph: Graph) {
+fn Search.remeasure_paths(edit self, graph: Graph) {
   var is_seen = List.filled(graph.node_count(), false), path = List<(Node, Int)>()
   for end in 0..graph.node_count() {
     var node = end
@@ -160,14 +163,18 @@ fn Search.follow_clock(edit self, graph: Graph, from: Node, to: Node) {
 pub fn Search.cut_out(edit self, graph: Graph, runs: Set<Run>) {
   claim if (old self).is_over(graph.log) { @is_over(graph.log) }
 
-  is_cut = graph.tracks.map(track => runs.has(track.run)) + [false]
+  var is_cut = List.filled(graph.node_count(), false)
+  for track in graph.tracks {
+    if runs.has(track.run) { is_cut[track.first..track.last + 1].fill(true) }
+  }
+
   for edit edge in @edges {
     // No path is shortened by an edge that's this long.
-    if is_cut[@track_of[edge.from]] { edge.bound = 2 * unbounded }
+    if is_cut[edge.from] { edge.bound = 2 * unbounded }
   }
 
   for edit entry in @entered_by {
-    if entry?.from is some(from) and is_cut[@track_of[from]] { entry = none }
+    if entry?.from is some(from) and is_cut[from] { entry = none }
   }
 }
 

@@ -20,21 +20,25 @@ test "every cycle between fixes is found at once, from the shortest" {
   expect search.cycles(graph).map(links => cited_lines(links)) == [[5, 6], [2, 3, 4]]
 }
 
-test "passing gains on ends a long search sooner, with the same distances" {
+// Searches to the end, with no speed-ups.
+fn plain_search(graph: Graph, direction: Direction) -> Search {
+  var search = Search(graph, graph.note_edges, direction)
+  loop {
+    search.rounds += 1
+    if search.plain_round(graph) is none { return search }
+  }
+}
+
+test "the speed-ups end a long search sooner, with the same distances" {
   season = simulate(Plan { seed: each(1, 2, 3), loggers: 8, days: 90, receivers: 0 })
   fix = each("", "fix 4/12@0 2027-02-15T00:00:00Z\n")
   graph = Graph.of(logbook.parse(season.log() + fix))
   direction = each(Direction.all)
 
-  var plain = Search(graph, graph.note_edges, direction), rounds = 1
-  while plain.improve(graph) {
-    plain.rounds = 0
-    rounds += 1
-  }
-
+  plain = plain_search(graph, direction)
   var search = Search(graph, graph.note_edges, direction)
   while search.improve(graph) {}
-  expect search.distances == plain.distances and search.rounds < rounds
+  expect search.distances == plain.distances and search.rounds < plain.rounds
 }
 
 const relay_runs = 200
@@ -67,9 +71,7 @@ test "wherever the fixes are, a search takes far fewer rounds than its chains ha
   graph = Graph.of(logbook.parse(relay_log(others + [(exact, 0)], seed)))
   direction = each(Direction.all)
 
-  var plain = Search(graph, graph.note_edges, direction)
-  while plain.improve(graph) { plain.rounds = 0 }
-
+  plain = plain_search(graph, direction)
   var search = Search(graph, graph.note_edges, direction)
   while search.improve(graph) {}
   expect search.distances == plain.distances
