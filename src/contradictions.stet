@@ -3,12 +3,23 @@ import ./chain { Link, crosses_reboot, leading_to, starting_runs }
 import ./disagreements { Disagreement, disputed_runs, is_disputed, lists_all }
 import ./evidence { Contradiction, is_suspect }
 import ./graph { Edge, Graph }
+import ./logbook { Logbook }
 import ./records { Run }
 import ./search { Search }
 import ./truth { all_from, is_from }
 
 // Narrow searches go first, so that a run whose own fixes disagree takes no other run down with it.
 type Scope = fixes | pairs | notes | notes_and_reboots
+
+// The contradictions that have been found so far, and the runs on their chains.
+type Findings { contradictions: List<Contradiction> = [], set_aside: Set<Run> = Set() }
+  claim every run: Run { @set_aside.has(run) == is_suspect(@contradictions, run) }
+
+spec fn Findings.are_from(self, log: Logbook) -> Bool {
+  every found in @contradictions {
+    identical(found.limits, log.limits) and all_from(log, found.links)
+  }
+}
 
 // Sets aside the runs of one contradiction after another, until what's left of the graph could all
 // be true. A chain doesn't show which of its notes or clocks is wrong, so all of its runs go.
@@ -29,87 +40,92 @@ pub fn remove_all(edit graph: Graph, pairs: [Disagreement]) -> List<Contradictio
     if is_disputed(graph.log, run) { is_suspect(result, run) }
   }
 
-  var found = List<Contradiction>(), suspects = Set<Run>()
+  var findings = Findings {}
   for scope in Scope.all {
-    while first_cycles(graph, scope) is some(cycles) {
-      for links in cycles {
-        contradiction = Contradiction.of(links, graph.limits) else panic("the cycle is negative")
-
-        // A run that's already suspect may be to blame here too, so the others are spared.
-        if suspects.has_any(contradiction.runs()) { continue }
-        suspects.add_all(contradiction.runs())
-        found.push(contradiction)
-      }
-
-      graph.set_aside(suspects)
-    }
+    while findings.search(graph, scope) { graph.set_aside(findings.set_aside) }
   }
 
   // This comes last so that it costs no other run its dates. What's left of the graph could all be
-  // true, so each pair has a run that's suspect already.
-  disputed = disputed_runs(pairs)
-  for index, pair in pairs {
-    invariant every run: Run { is_suspect(found, run) == suspects.has(run) }
-    invariant every done in pairs[..index], run in disputed {
-      if run == done.lower or run == done.higher { suspects.has(run) }
-    }
-
-    if [pair.lower, pair.higher].any(run => disputed.has(run) and not suspects.has(run)) {
-      suspects.add_all(pair.contradiction.runs())
-      found.push(pair.contradiction)
-    }
-  }
-
-  graph.set_aside(suspects)
-  found
+  // true, so each pair has a run that's set aside already.
+  findings.add_disputed(graph, pairs)
+  graph.set_aside(findings.set_aside)
+  findings.contradictions
 }
 
-fn first_cycles(graph: Graph, scope: Scope) -> List<List<Link>>? {
-  claim if result is some(cycles) {
-    every links in cycles { all_from(graph.log, links) }
+fn Findings.add(edit self, take contradiction: Contradiction) {
+  claim identical(@contradictions, old @contradictions + [old contradiction])
+
+  @set_aside.add_all(contradiction.runs())
+  @contradictions.push(contradiction)
+}
+
+// Takes the cycles in order, and skips any that has a run that's already set aside. That run may be
+// to blame there too, so the cycle's other runs are spared.
+fn Findings.add_cycles(edit self, graph: Graph, cycles: [List<Link>]) {
+  proved require every links in cycles { all_from(graph.log, links) }
+  claim if (old self).are_from(graph.log) { @are_from(graph.log) }
+
+  for links in cycles {
+    if @set_aside.has_any(starting_runs(links)) { continue }
+    @add(Contradiction.of(links, graph.limits) else panic("the cycle is negative"))
+  }
+}
+
+// Gives each disputed run that has no contradiction yet the one from its first pair.
+fn Findings.add_disputed(edit self, graph: Graph, pairs: [Disagreement]) {
+  proved require every pair in pairs { pair.is_shown_by(graph.log) }
+  proved require lists_all(pairs, graph.log)
+  claim if (old self).are_from(graph.log) { @are_from(graph.log) }
+  claim every run: Run {
+    if is_disputed(graph.log, run) { @set_aside.has(run) }
   }
 
-  cycles = match scope {
-    :fixes => search_for_cycles(
-      graph,
-      graph.note_edges.filter(edge => edge.from == graph.epoch() or edge.to == graph.epoch()),
-    )
-    :pairs => cycles_in_pairs(graph)
-    :notes => search_for_cycles(graph, graph.note_edges)
-    :notes_and_reboots => search_for_cycles(graph, graph.note_edges + graph.reboot_edges())
+  disputed = disputed_runs(pairs)
+  for index, pair in pairs {
+    invariant every done in pairs[..index], run in disputed {
+      if run == done.lower or run == done.higher { @set_aside.has(run) }
+    }
+
+    if [pair.lower, pair.higher].any(run => disputed.has(run) and not @set_aside.has(run)) {
+      @add(pair.contradiction)
+    }
+  }
+}
+
+// Searches a graph whose runs aren't set aside, and returns whether that found any contradictions.
+// If it did, there may be more among the runs that are left.
+fn Findings.search(edit self, graph: Graph, scope: Scope) -> Bool {
+  claim if (old self).are_from(graph.log) { @are_from(graph.log) }
+
+  known = @contradictions.size
+  match scope {
+    :fixes => @search_edges(graph, graph.fix_edges())
+    :pairs => @add_cycles(graph, cycles_in_pairs(graph))
+    :notes => @search_edges(graph, graph.note_edges)
+    :notes_and_reboots => @search_edges(graph, graph.note_edges + graph.reboot_edges())
   }
 
-  if cycles.is_empty() { none } else { cycles }
+  @contradictions.size > known
 }
 
 // Stops at the first round that closes a cycle, which favors short chains and so spares more runs.
 // A long search is too costly to repeat for every few cycles, so it cuts them out and goes on.
-fn search_for_cycles(graph: Graph, take edges: List<Edge>) -> List<List<Link>> {
+fn Findings.search_edges(edit self, graph: Graph, take edges: List<Edge>) {
   proved require every edge in edges { is_from(graph.log, edge.link) }
-  claim every links in result { all_from(graph.log, links) }
+  claim if (old self).are_from(graph.log) { @are_from(graph.log) }
 
   var search = Search(graph, edges, :from_epoch)
-  var found = List<List<Link>>(), cut = Set<Run>()
-  loop {
-    has_improved = search.improve(graph)
-    cycles = search.cycles(graph)
-    if cycles.is_empty() {
-      if has_improved { continue }
-      return found
-    }
-
+  while search.next_cycles(graph) is some(cycles) {
     // With these boots set aside, those around them are compared, which takes new edges. In this
     // search, those would close far longer cycles than they do in a new one.
     needs_new_edges = cycles.any(links => crosses_reboot(links))
-    if not search.has_begun(:cutting_out) or needs_new_edges { return found + cycles }
-
-    for links in cycles.sorted_by(cycle => cycle.size) {
-      if cut.has_any(starting_runs(links)) { continue }
-      cut.add_all(starting_runs(links))
-      found.push(links)
+    if needs_new_edges or not search.has_begun(:cutting_out) {
+      @add_cycles(graph, cycles)
+      return
     }
 
-    search.cut_out(graph, cut)
+    @add_cycles(graph, cycles.sorted_by(links => links.size))
+    search.cut_out(graph, @set_aside)
   }
 }
 

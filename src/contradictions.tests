@@ -169,7 +169,8 @@ test "one search finds every long contradiction, however their lengths differ" (
     }
   }
 
-  cycles = first_cycles(Graph.of(logbook.parse(log)), :notes) else []
-  expect cycles.map(links => cited_lines(links).size).sorted()
+  var findings = Findings {}
+  expect findings.search(Graph.of(logbook.parse(log)), :notes)
+  expect findings.contradictions.map(found => cited_lines(found.links).size).sorted()
     == rings.map(ring => Int(ring.0)).sorted()
 }

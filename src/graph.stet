@@ -138,6 +138,10 @@ fn Graph.edge(self, link: Link) -> Edge {
   Edge { from: @node(link.start()), to: @node(link.end()), bound: link.bound(@limits), link }
 }
 
+pub fn Graph.fix_edges(self) -> List<Edge> {
+  @note_edges.filter(edge => edge.from == @epoch() or edge.to == @epoch())
+}
+
 // These say that each run began after the last stamp of its logger's previous run.
 pub fn Graph.reboot_edges(self) -> List<Edge> {
   claim every edge in result { is_from(@log, edge.link) }

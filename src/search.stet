@@ -178,8 +178,23 @@ pub fn Search.cut_out(edit self, graph: Graph, runs: Set<Run>) {
   }
 }
 
+// Goes on until a round closes some negative cycles. Returns none if the search ends with no more.
+pub fn Search.next_cycles(edit self, graph: Graph) -> List<List<Link>>? {
+  claim @edges == old @edges
+  claim if result is some(cycles) and @is_over(graph.log) {
+    every links in cycles { all_from(graph.log, links) }
+  }
+
+  loop {
+    has_improved = @improve(graph)
+    cycles = @cycles(graph)
+    if not cycles.is_empty() { return cycles }
+    if not has_improved { return none }
+  }
+}
+
 // The negative cycles that the best paths have closed so far.
-pub fn Search.cycles(self, graph: Graph) -> List<List<Link>> {
+fn Search.cycles(self, graph: Graph) -> List<List<Link>> {
   claim if @is_over(graph.log) {
     every links in result { all_from(graph.log, links) }
   }
