@@ -225,9 +225,21 @@ pub fn total_bound(links: [Link], start: Point, end: Point, limits: Limits) -> i
   if reached == end { total } else { none }
 }
 
+// The two ends of an encounter's link.
+pub fn stamps_of(link: Link) -> (Stamp, Stamp) {
+  (:tick(start), :tick(end)) = link.ends() else panic("an encounter lies between two runs")
+  (start, end)
+}
+
+// The cycle that goes to another run by one encounter, along that run's clock, back by a second
+// encounter, and along the first run's clock.
+pub fn round_trip(there: Link, back: Link) -> List<Link> {
+  leading_to(there, stamps_of(back).0) + leading_to(back, stamps_of(there).0)
+}
+
 // The link, and then the clock if it ends elsewhere in the stamp's run.
-pub fn leading_to(link: Link, stamp: Stamp) -> List<Link> {
-  :tick(end) = link.end() else panic("an encounter ends in a run")
+fn leading_to(link: Link, stamp: Stamp) -> List<Link> {
+  (_, end) = stamps_of(link)
   if end.run != stamp.run { panic("a clock stays in its own run") }
   if end == stamp { [link] } else { [link, :clock(end.run, end.counter, stamp.counter)] }
 }

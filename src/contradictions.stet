@@ -1,5 +1,5 @@
 // Finds the notes that can't all be true.
-import ./chain { Link, crosses_reboot, leading_to, starting_runs }
+import ./chain { Link, crosses_reboot, round_trip, starting_runs }
 import ./disagreements { Disagreement, disputed_runs, is_disputed, lists_all }
 import ./evidence { Contradiction, is_suspect }
 import ./graph { Edge, Graph }
@@ -9,7 +9,7 @@ import ./search { Search }
 import ./truth { all_from, is_from }
 
 // Narrow searches go first, so that a run whose own fixes disagree takes no other run down with it.
-type Scope = fixes | pairs | notes | notes_and_reboots
+type Scope = fixes | first_encounters | notes | notes_and_reboots
 
 // The contradictions that have been found so far, and the runs on their chains.
 type Findings { contradictions: List<Contradiction> = [], set_aside: Set<Run> = Set() }
@@ -100,7 +100,7 @@ fn Findings.search(edit self, graph: Graph, scope: Scope) -> Bool {
   known = @contradictions.size
   match scope {
     :fixes => @search_edges(graph, graph.fix_edges())
-    :pairs => @add_cycles(graph, cycles_in_pairs(graph))
+    :first_encounters => @add_cycles(graph, cycles_with_first_encounters(graph))
     :notes => @search_edges(graph, graph.note_edges)
     :notes_and_reboots => @search_edges(graph, graph.note_edges + graph.reboot_edges())
   }
@@ -131,7 +131,12 @@ fn Findings.search_edges(edit self, graph: Graph, take edges: List<Edge>) {
 
 // Compares each encounter with the first one of the same two runs. That finds most bad clocks in
 // one pass, where the search would start afresh for every few of them.
-fn cycles_in_pairs(graph: Graph) -> List<List<Link>> {
+//
+// disagreements.find_all compares encounters too, for another purpose. It has to list every pair
+// that disagrees, set aside or not, and may cite any two of its encounters. This pass chooses which
+// runs to set aside, in the log's order, and may leave a pair to the later scopes. Using that list
+// here would print other contradictions, and date other runs.
+fn cycles_with_first_encounters(graph: Graph) -> List<List<Link>> {
   claim every links in result { all_from(graph.log, links) }
 
   var cycles = List<List<Link>>(), first_edges = Map<(Run, Run), Int>()
@@ -139,7 +144,7 @@ fn cycles_in_pairs(graph: Graph) -> List<List<Link>> {
     (:tick(from), :tick(to)) = edge.link.ends() else continue
     _ = first_edges.get_or_insert((from.run, to.run), index)
     back = graph.note_edges[first_edges.get((to.run, from.run)) else continue]
-    links = leading_to(back.link, from) + leading_to(edge.link, graph.stamps[back.from])
+    links = round_trip(back.link, edge.link)
     if Contradiction.of(links, graph.limits) is some(found) { cycles.push(found.links) }
   }
 

@@ -150,7 +150,7 @@ test "one pass finds each pair whose clocks part, whichever is fast and whicheve
     encounter 1/2@90 heard 2/2@99
 
     """))
-  expect cycles_in_pairs(graph).map(links => cited_lines(links)) == [[2, 4], [3, 6]]
+  expect cycles_with_first_encounters(graph).map(links => cited_lines(links)) == [[2, 4], [3, 6]]
 }
 
 type LongRing = Int where 12 <= it <= 60

@@ -1,5 +1,7 @@
 // Two runs disagree if some two encounters between them can't both be true.
-import ./chain { Link, leading_to, longest_tick, looser_allows_more, most_elapsed, shortest_tick }
+import ./chain {
+  Link, longest_tick, looser_allows_more, most_elapsed, round_trip, shortest_tick, stamps_of,
+}
 import ./corners { Corner, find_below }
 import ./evidence { Contradiction }
 import ./logbook { CitedNote, Logbook }
@@ -203,7 +205,7 @@ fn find_between(lower: Run, higher: Run, notes: [CitedNote], log: Logbook) -> Di
 
   limits = TripLimits.of(log.limits, lower, higher)
   (there, back) = try find_clash(outward, homeward, limits)
-  links = leading_to(there, stamps_of(back).0) + leading_to(back, stamps_of(there).0)
+  links = round_trip(there, back)
   prove links.has(there) and links.has(back)
   prove all_from(log, links)
   contradiction = Contradiction.of(links, log.limits) else panic("a clash is a contradiction")
@@ -268,11 +270,6 @@ fn leaving(run: Run, cited: CitedNote) -> Link {
   } else {
     :backward(cited)
   }
-}
-
-fn stamps_of(link: Link) -> (Stamp, Stamp) {
-  (:tick(start), :tick(end)) = link.ends() else panic("an encounter lies between two runs")
-  (start, end)
 }
 
 // A clock's bound is the greater of two, with its longest tick and with its shortest. So two links
