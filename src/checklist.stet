@@ -21,10 +21,11 @@ spec fn is_enough(log: Logbook, pairs: [Disagreement], logger: LoggerId, limit: 
 
 // Gives each logger that's in a pair, the likeliest to be at fault first.
 pub fn clocks_to_check(log: Logbook, pairs: [Disagreement]) -> List<ClockToCheck> {
-  proved require every pair in pairs { pair.has_trips(log) }
+  proved require every pair in pairs { pair.trips.are_from(log) }
   claim every logger: LoggerId {
-    (any clock in result { clock.logger == logger })
-      == any pair in pairs { pair.lower.logger == logger or pair.higher.logger == logger }
+    (any clock in result { clock.logger == logger }) == any pair in pairs {
+      pair.lower().logger == logger or pair.higher().logger == logger
+    }
   }
 
   // The limit that's given is enough, as is every higher one, and no other.
@@ -51,7 +52,7 @@ pub fn clocks_to_check(log: Logbook, pairs: [Disagreement]) -> List<ClockToCheck
 
 // Each logger's pairs, with its own run at home.
 fn sides_by_logger(pairs: [Disagreement], log: Logbook) -> Map<LoggerId, List<Trips>> {
-  proved require every pair in pairs { pair.has_trips(log) }
+  proved require every pair in pairs { pair.trips.are_from(log) }
   claim every logger, sides in result {
     sides.size > 0 and every side in sides {
       side.home.logger == logger and side.are_from(log) and are_listed(pairs, side.home, side.away)

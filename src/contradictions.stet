@@ -83,10 +83,10 @@ fn Findings.add_disputed(edit self, graph: Graph, pairs: [Disagreement]) {
   disputed = disputed_runs(pairs)
   for index, pair in pairs {
     invariant every done in pairs[..index], run in disputed {
-      if run == done.lower or run == done.higher { @set_aside.has(run) }
+      if run == done.lower() or run == done.higher() { @set_aside.has(run) }
     }
 
-    if [pair.lower, pair.higher].any(run => disputed.has(run) and not @set_aside.has(run)) {
+    if [pair.lower(), pair.higher()].any(run => disputed.has(run) and not @set_aside.has(run)) {
       @add(pair.contradiction)
     }
   }

@@ -46,8 +46,8 @@ pub type Dating {
 
   // Just the pairs that disagree are listed, once each, in order, with two encounters that show it.
   claim lists_all(@disagreements, @log)
-  claim every pair in @disagreements { pair.is_shown_by(@log) and pair.lower <= pair.higher }
-  claim every pair in @disagreements { pair.has_trips(@log) }
+  claim every pair in @disagreements { pair.is_shown_by(@log) and pair.lower() <= pair.higher() }
+  claim every pair in @disagreements { pair.trips.are_from(@log) }
   claim every i in 1..@disagreements.size {
     @disagreements[i - 1].runs() < @disagreements[i].runs()
   }

@@ -9,9 +9,12 @@ import ./records { Defaults, DriftPpm, Limits, LoggerId, Run, Stamp }
 import ./truth { all_from, drift_limit, is_from, lies_in }
 
 // The contradiction is made of two encounters between the runs, and their clocks.
-pub data Disagreement { lower: Run, higher: Run, contradiction: Contradiction, trips: Trips }
+pub data Disagreement { trips: Trips, contradiction: Contradiction }
 
-pub spec fn Disagreement.runs(self) -> (Run, Run) { (@lower, @higher) }
+pub fn Disagreement.lower(self) -> Run { @trips.home }
+pub fn Disagreement.higher(self) -> Run { @trips.away }
+
+pub spec fn Disagreement.runs(self) -> (Run, Run) { (@lower(), @higher()) }
 
 spec fn is_encounter(link: Link) -> Bool {
   link is :forward(cited) | :backward(cited) and cited.note is :encounter(_)
@@ -81,15 +84,15 @@ pub spec fn Disagreement.is_shown_by(self, log: Logbook) -> Bool {
   identical(@contradiction.limits, log.limits)
     and all_from(log, links)
     and any there in links, back in links {
-      leads(log, there, @lower, @higher)
-        and leads(log, back, @higher, @lower)
+      leads(log, there, @lower(), @higher())
+        and leads(log, back, @higher(), @lower())
         and every link in links { link == there or link == back or link is :clock(_, _, _) }
     }
 }
 
 pub spec fn are_listed(pairs: [Disagreement], a: Run, b: Run) -> Bool {
   any pair in pairs {
-    (pair.lower == a and pair.higher == b) or (pair.lower == b and pair.higher == a)
+    (pair.lower() == a and pair.higher() == b) or (pair.lower() == b and pair.higher() == a)
   }
 }
 
@@ -115,10 +118,6 @@ pub spec fn Trips.are_from(self, log: Logbook) -> Bool {
     and every link: Link { @homeward.has(link) == leads(log, link, @away, @home) }
 }
 
-pub spec fn Disagreement.has_trips(self, log: Logbook) -> Bool {
-  @trips.home == @lower and @trips.away == @higher and @trips.are_from(log)
-}
-
 // The same encounters, as the other run sees them.
 pub fn Trips.reversed(self) -> Trips {
   claim result.home == @away and result.away == @home
@@ -142,9 +141,9 @@ pub fn Trips.would_clash(self, home_ppm: DriftPpm) -> Bool {
 // Gives each pair of runs that disagree once, in order.
 pub fn find_all(log: Logbook) -> List<Disagreement> {
   claim every pair in result { pair.is_shown_by(log) }
-  claim every pair in result { pair.has_trips(log) }
+  claim every pair in result { pair.trips.are_from(log) }
   claim lists_all(result, log)
-  claim every pair in result { pair.lower <= pair.higher }
+  claim every pair in result { pair.lower() <= pair.higher() }
   claim every i in 1..result.size { result[i - 1].runs() < result[i].runs() }
 
   var found = List<Disagreement>()
@@ -185,10 +184,10 @@ fn find_between(lower: Run, higher: Run, notes: [CitedNote], log: Logbook) -> Di
   }
 
   claim if result is some(pair) {
-    pair.lower == lower and pair.higher == higher and pair.is_shown_by(log)
+    pair.lower() == lower and pair.higher() == higher and pair.is_shown_by(log)
   }
 
-  claim if result is some(pair) { pair.has_trips(log) }
+  claim if result is some(pair) { pair.trips.are_from(log) }
   claim if disagree(log, lower, higher) { result is not none }
 
   outward = notes.map(cited => leaving(lower, cited))
@@ -210,7 +209,7 @@ fn find_between(lower: Run, higher: Run, notes: [CitedNote], log: Logbook) -> Di
   prove all_from(log, links)
   contradiction = Contradiction.of(links, log.limits) else panic("a clash is a contradiction")
   trips = Trips { home: lower, away: higher, limits, outward, homeward }
-  Disagreement { lower, higher, contradiction, trips }
+  Disagreement { trips, contradiction }
 }
 
 // The runs that disagree with runs of two or more other loggers.
@@ -222,8 +221,8 @@ pub fn disputed_runs(pairs: [Disagreement]) -> Set<Run> {
   }
 
   var disputed = Set<Run>(), first_disputers = Map<Run, LoggerId>()
-  sides =
-    pairs.map(pair => (pair.lower, pair.higher)) + pairs.map(pair => (pair.higher, pair.lower))
+  sides = pairs.map(pair => (pair.lower(), pair.higher()))
+    + pairs.map(pair => (pair.higher(), pair.lower()))
   for index, (run, other) in sides {
     invariant every (a, b) in sides[..index] {
       disputed.has(a) or first_disputers.get(a) == b.logger

@@ -36,7 +36,7 @@ pub spec fn has_doubtful_fix(range: DateRange, found: [Contradiction]) -> Bool {
 }
 
 spec fn is_listed(pairs: [Disagreement], run: Run) -> Bool {
-  any pair in pairs { run == pair.lower or run == pair.higher }
+  any pair in pairs { run == pair.lower() or run == pair.higher() }
 }
 
 // Its own run, or one on either of its chains, is in a pair that disagrees.
@@ -59,7 +59,7 @@ pub spec fn Doubts.are_from(self, found: [Contradiction], pairs: [Disagreement])
 pub fn Doubts.of(found: [Contradiction], pairs: [Disagreement]) -> Doubts {
   claim result.are_from(found, pairs)
 
-  runs = Set.of(pairs.flat_map(pair => [pair.lower, pair.higher]))
+  runs = Set.of(pairs.flat_map(pair => [pair.lower(), pair.higher()]))
   Doubts { receivers: twice_cited(found), runs }
 }
 

@@ -39,7 +39,7 @@ pub fn write(log: Logbook, dating: Dating, add: fn([u8]) fails io.Error) {
   if not dating.disagreements.is_empty() { add("\nRuns whose encounters disagree\n") }
   for pair in dating.disagreements {
     lines = cited_lines(pair.contradiction.links).sorted()
-    add("  {pair.lower} and {pair.higher}  lines {lines[0]} and {lines[1]}\n")
+    add("  {pair.lower()} and {pair.higher()}  lines {lines[0]} and {lines[1]}\n")
   }
 
   clocks = clocks_to_check(log, dating.disagreements)
