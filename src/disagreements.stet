@@ -1,12 +1,10 @@
 // Two runs disagree if some two encounters between them can't both be true.
-import ./chain {
-  Link, longest_tick, looser_allows_more, most_elapsed, round_trip, shortest_tick, stamps_of,
-}
-import ./corners { Corner, find_below }
+import ./chain { Link, looser_allows_more, round_trip, stamps_of }
+import ./clashes { TripLimits, clash, find_clash, is_encounter }
 import ./evidence { Contradiction }
 import ./logbook { CitedNote, Logbook }
-import ./records { Defaults, DriftPpm, Limits, LoggerId, Run, Stamp }
-import ./truth { all_from, drift_limit, is_from, lies_in }
+import ./records { DriftPpm, Run }
+import ./truth { all_from, is_from, lies_in }
 
 // The contradiction is made of two encounters between the runs, and their clocks.
 pub data Disagreement { trips: Trips, contradiction: Contradiction }
@@ -16,42 +14,12 @@ pub fn Disagreement.higher(self) -> Run { @trips.away }
 
 pub spec fn Disagreement.runs(self) -> (Run, Run) { (@lower(), @higher()) }
 
-spec fn is_encounter(link: Link) -> Bool {
-  link is :forward(cited) | :backward(cited) and cited.note is :encounter(_)
-}
-
 // The link is one of the log's encounters, taken from one of its runs to the other.
 spec fn leads(log: Logbook, link: Link, from: Run, to: Run) -> Bool {
   link is :forward(_) | :backward(_)
     and is_from(log, link)
     and lies_in(link.start(), from)
     and lies_in(link.end(), to)
-}
-
-// The limits on a round trip, from a run at home to one that's away, and back.
-data TripLimits { home_ppm: DriftPpm, away_ppm: DriftPpm, defaults: Defaults }
-
-fn TripLimits.of(limits: Limits, home: Run, away: Run) -> TripLimits {
-  // Other claims and their code both call this, so a slip here would fool them.
-  claim result.home_ppm == drift_limit(limits, home)
-    and result.away_ppm == drift_limit(limits, away)
-
-  TripLimits {
-    home_ppm: limits.drift_of(home),
-    away_ppm: limits.drift_of(away),
-    defaults: limits.defaults,
-  }
-}
-
-// Going there, along one clock, back, and along the other, an instant comes before itself.
-spec fn clash(there: Link, back: Link, limits: TripLimits) -> Bool {
-  (:tick(left), :tick(arrived)) = there.ends() else return false
-  (:tick(turned), :tick(returned)) = back.ends() else return false
-  away = most_elapsed(Int(turned.counter) - Int(arrived.counter), limits.away_ppm)
-  home = most_elapsed(Int(left.counter) - Int(returned.counter), limits.home_ppm)
-  going = there.bound_with(limits.home_ppm, limits.defaults)
-  coming = back.bound_with(limits.away_ppm, limits.defaults)
-  going + away + coming + home < 0
 }
 
 pub spec fn disagree(log: Logbook, a: Run, b: Run) -> Bool {
@@ -67,13 +35,6 @@ pub spec fn would_disagree(log: Logbook, a: Run, home_ppm: DriftPpm, b: Run) -> 
   limits = TripLimits { ..TripLimits.of(log.limits, a, b), home_ppm }
   any there: Link, back: Link {
     leads(log, there, a, b) and leads(log, back, b, a) and clash(there, back, limits)
-  }
-}
-
-// The run disagrees with runs of two other loggers.
-pub spec fn is_disputed(log: Logbook, run: Run) -> Bool {
-  any a: Run, b: Run {
-    a.logger != b.logger and disagree(log, run, a) and disagree(log, run, b)
   }
 }
 
@@ -212,28 +173,6 @@ fn find_between(lower: Run, higher: Run, notes: [CitedNote], log: Logbook) -> Di
   Disagreement { trips, contradiction }
 }
 
-// The runs that disagree with runs of two or more other loggers.
-pub fn disputed_runs(pairs: [Disagreement]) -> Set<Run> {
-  claim every run: Run, a: Run, b: Run {
-    if a.logger != b.logger and are_listed(pairs, run, a) and are_listed(pairs, run, b) {
-      result.has(run)
-    }
-  }
-
-  var disputed = Set<Run>(), first_disputers = Map<Run, LoggerId>()
-  sides = pairs.map(pair => (pair.lower(), pair.higher()))
-    + pairs.map(pair => (pair.higher(), pair.lower()))
-  for index, (run, other) in sides {
-    invariant every (a, b) in sides[..index] {
-      disputed.has(a) or first_disputers.get(a) == b.logger
-    }
-
-    if first_disputers.get_or_insert(run, other.logger) != other.logger { disputed.add(run) }
-  }
-
-  disputed
-}
-
 spec fn is_between(cited: CitedNote, a: Run, b: Run) -> Bool {
   :encounter(encounter) = cited.note else return false
   runs = (encounter.heard.run, encounter.sent.run)
@@ -269,105 +208,6 @@ fn leaving(run: Run, cited: CitedNote) -> Link {
   } else {
     :backward(cited)
   }
-}
-
-// A clock's bound is the greater of two, with its longest tick and with its shortest. So two links
-// clash if their round trip is negative for every choice of the two clocks' ticks. With the ticks
-// chosen, each link has its own share of that total, and a corner holds its share for each choice.
-// Both being longest needs no trying: if that total were the greatest, it would be positive.
-fn find_clash(outward: [Link], homeward: [Link], limits: TripLimits) -> (Link, Link)? {
-  proved require every link in outward + homeward { is_encounter(link) }
-  claim if result is some((there, back)) {
-    outward.has(there) and homeward.has(back) and clash(there, back, limits)
-  }
-
-  claim if result is none {
-    every there in outward, back in homeward { not clash(there, back, limits) }
-  }
-
-  lows = outward.map(link => low_corner(link, limits))
-  highs = homeward.map(link => high_corner(link, limits))
-  prove every i in 0..outward.size, j in 0..homeward.size {
-    if clash(outward[i], homeward[j], limits) { lows[i].is_below(highs[j]) }
-  } by {
-    clash_is_below(outward[i], homeward[j], limits)
-  }
-
-  (there, back) = try find_below(lows, highs)
-  proof below_is_clash(outward[there], homeward[back], limits)
-  (outward[there], homeward[back])
-}
-
-fn ticks(drift_ppm: DriftPpm) -> (Int, Int) { (shortest_tick(drift_ppm), longest_tick(drift_ppm)) }
-
-fn low_corner(there: Link, limits: TripLimits) -> Corner {
-  (home_short, home_long) = ticks(limits.home_ppm)
-  (away_short, away_long) = ticks(limits.away_ppm)
-  bound = there.bound_with(limits.home_ppm, limits.defaults)
-  Corner {
-    x: bound + head_start(there, home_long, away_short),
-    y: bound + head_start(there, home_short, away_long),
-    z: bound + head_start(there, home_short, away_short),
-  }
-}
-
-fn high_corner(back: Link, limits: TripLimits) -> Corner {
-  (home_short, home_long) = ticks(limits.home_ppm)
-  (away_short, away_long) = ticks(limits.away_ppm)
-  bound = back.bound_with(limits.away_ppm, limits.defaults)
-  Corner {
-    x: -bound - head_start(back, away_short, home_long),
-    y: -bound - head_start(back, away_long, home_short),
-    z: -bound - head_start(back, away_short, home_short),
-  }
-}
-
-proof fn clash_is_below(there: Link, back: Link, limits: TripLimits) {
-  claim if clash(there, back, limits) {
-    low_corner(there, limits).is_below(high_corner(back, limits))
-  }
-
-  if clash(there, back, limits) {
-    (home_short, home_long) = ticks(limits.home_ppm)
-    (away_short, away_long) = ticks(limits.away_ppm)
-    shares_add_up(there, back, home_long, away_short, limits)
-    shares_add_up(there, back, home_short, away_long, limits)
-    shares_add_up(there, back, home_short, away_short, limits)
-  }
-}
-
-proof fn below_is_clash(there: Link, back: Link, limits: TripLimits) {
-  require is_encounter(there) and is_encounter(back)
-  claim if low_corner(there, limits).is_below(high_corner(back, limits)) {
-    clash(there, back, limits)
-  }
-}
-
-proof fn shares_add_up(
-  there: Link,
-  back: Link,
-  home_tick: Int,
-  away_tick: Int,
-  limits: TripLimits,
-) {
-  require clash(there, back, limits)
-  require shortest_tick(limits.home_ppm) <= home_tick <= longest_tick(limits.home_ppm)
-  require shortest_tick(limits.away_ppm) <= away_tick <= longest_tick(limits.away_ppm)
-  claim there.bound_with(limits.home_ppm, limits.defaults) + head_start(there, home_tick, away_tick)
-    < -back.bound_with(limits.away_ppm, limits.defaults) - head_start(back, away_tick, home_tick)
-
-  ((left, arrived), (turned, returned)) = (stamps_of(there), stamps_of(back))
-  (away, home) =
-    (Int(turned.counter) - Int(arrived.counter), Int(left.counter) - Int(returned.counter))
-  prove away * away_tick <= most_elapsed(away, limits.away_ppm)
-  prove home * home_tick <= most_elapsed(home, limits.home_ppm)
-}
-
-// How much longer the run at the link's start had been going than the run at its end, if their
-// ticks are this long. With the link's bound, that's the bound from one's boot to the other's.
-fn head_start(link: Link, start_tick: Int, end_tick: Int) -> i128 {
-  (start, end) = stamps_of(link)
-  i128(start.counter) * start_tick - i128(end.counter) * end_tick
 }
 
 // A looser limit never makes two runs disagree.
