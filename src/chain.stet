@@ -225,6 +225,15 @@ pub fn total_bound(links: [Link], start: Point, end: Point, limits: Limits) -> i
   if reached == end { total } else { none }
 }
 
+// An encounter of this run, as a link that starts there.
+pub fn leaving(run: Run, cited: CitedNote) -> Link {
+  if cited.note is :encounter(encounter) and encounter.sent.run == run {
+    :forward(cited)
+  } else {
+    :backward(cited)
+  }
+}
+
 // The two ends of an encounter's link.
 pub fn stamps_of(link: Link) -> (Stamp, Stamp) {
   (:tick(start), :tick(end)) = link.ends() else panic("an encounter lies between two runs")

@@ -1,7 +1,8 @@
 // Which clocks to suspect, going by the pairs of runs that disagree. No date depends on this.
-import ./disagreements { Disagreement, Trips, are_listed, tighter_still_disagrees, would_disagree }
+import ./disagreements { Disagreement, are_listed }
 import ./logbook { Logbook }
 import ./records { DriftPpm, LoggerId, Run }
+import ./round_trips { Trips, tighter_still_disagrees, would_disagree }
 
 pub data ClockToCheck {
   logger: LoggerId,

@@ -1,13 +1,13 @@
 // Finds the notes that can't all be true.
 import ./chain { Link, crosses_reboot, round_trip, starting_runs }
 import ./disagreements { Disagreement, lists_all }
+import ./disputes { disputed_runs, is_disputed }
 import ./evidence { Contradiction, is_suspect }
 import ./graph { Edge, Graph }
 import ./logbook { Logbook }
 import ./records { Run }
 import ./search { Search }
 import ./truth { all_from, is_from }
-import ./disputes
 
 // Narrow searches go first, so that a run whose own fixes disagree takes no other run down with it.
 type Scope = fixes | first_encounters | notes | notes_and_reboots
@@ -38,7 +38,7 @@ pub fn remove_all(edit graph: Graph, pairs: [Disagreement]) -> List<Contradictio
   }
 
   claim every run: Run {
-    if disputes.is_disputed(graph.log, run) { is_suspect(result, run) }
+    if is_disputed(graph.log, run) { is_suspect(result, run) }
   }
 
   var findings = Findings {}
@@ -78,10 +78,10 @@ fn Findings.add_disputed(edit self, graph: Graph, pairs: [Disagreement]) {
   proved require lists_all(pairs, graph.log)
   claim if (old self).are_from(graph.log) { @are_from(graph.log) }
   claim every run: Run {
-    if disputes.is_disputed(graph.log, run) { @set_aside.has(run) }
+    if is_disputed(graph.log, run) { @set_aside.has(run) }
   }
 
-  disputed = disputes.disputed_runs(pairs)
+  disputed = disputed_runs(pairs)
   for index, pair in pairs {
     invariant every done in pairs[..index], run in disputed {
       if run == done.lower() or run == done.higher() { @set_aside.has(run) }

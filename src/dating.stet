@@ -3,6 +3,7 @@ import ./anchors { anchored_runs, is_usable }
 import ./chain { Link }
 import ./contradictions
 import ./disagreements { Disagreement, lists_all }
+import ./disputes { is_disputed }
 import ./doubts { Doubt, Doubts, has_doubtful_clock, has_doubtful_fix }
 import ./evidence { Contradiction, DateRange, is_suspect }
 import ./graph { Graph }
@@ -13,7 +14,6 @@ import ./truth {
   History, all_from, boots_are_in_order, keeps_limits, links_hold, names, passes_through, shows,
   stays_out,
 }
-import ./disputes
 
 pub type Verdict =
   | dated(DateRange, Doubt?)
@@ -54,7 +54,7 @@ pub type Dating {
   }
 
   claim every run: Run {
-    if disputes.is_disputed(@log, run) { is_suspect(@contradictions, run) }
+    if is_disputed(@log, run) { is_suspect(@contradictions, run) }
   }
 
   // The runs on contradictions' chains are the ones with numbers, and the searches leave them out.
@@ -182,7 +182,7 @@ pub fn Dating.verdict(self, at: Stamp) -> Verdict {
 
   // A run that two other loggers dispute is never dated, and never helps to date another.
   claim every run: Run {
-    if result is :dated(range, _) and disputes.is_disputed(@log, run) {
+    if result is :dated(range, _) and is_disputed(@log, run) {
       at.run != run
         and not passes_through(range.earliest_chain, run)
         and not passes_through(range.latest_chain, run)

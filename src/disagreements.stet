@@ -1,10 +1,12 @@
-// Two runs disagree if some two encounters between them can't both be true.
-import ./chain { Link, looser_allows_more, round_trip, stamps_of }
-import ./clashes { TripLimits, clash, find_clash, is_encounter }
+// Two runs disagree if some two encounters between them can't both be true. This module lists
+// every such pair of runs.
+import ./chain { Link, round_trip }
+import ./clashes { TripLimits, clash }
 import ./evidence { Contradiction }
 import ./logbook { CitedNote, Logbook }
-import ./records { DriftPpm, Run }
-import ./truth { all_from, is_from, lies_in }
+import ./records { Run }
+import ./round_trips { Trips, is_between, leads }
+import ./truth { all_from }
 
 // The contradiction is made of two encounters between the runs, and their clocks.
 pub data Disagreement { trips: Trips, contradiction: Contradiction }
@@ -14,27 +16,11 @@ pub fn Disagreement.higher(self) -> Run { @trips.away }
 
 pub spec fn Disagreement.runs(self) -> (Run, Run) { (@lower(), @higher()) }
 
-// The link is one of the log's encounters, taken from one of its runs to the other.
-spec fn leads(log: Logbook, link: Link, from: Run, to: Run) -> Bool {
-  link is :forward(_) | :backward(_)
-    and is_from(log, link)
-    and lies_in(link.start(), from)
-    and lies_in(link.end(), to)
-}
-
 pub spec fn disagree(log: Logbook, a: Run, b: Run) -> Bool {
   a.logger != b.logger and any there: Link, back: Link {
     leads(log, there, a, b)
       and leads(log, back, b, a)
       and clash(there, back, TripLimits.of(log.limits, a, b))
-  }
-}
-
-// They would disagree if the first had this limit, and the second kept its own.
-pub spec fn would_disagree(log: Logbook, a: Run, home_ppm: DriftPpm, b: Run) -> Bool {
-  limits = TripLimits { ..TripLimits.of(log.limits, a, b), home_ppm }
-  any there: Link, back: Link {
-    leads(log, there, a, b) and leads(log, back, b, a) and clash(there, back, limits)
   }
 }
 
@@ -61,42 +47,6 @@ pub spec fn lists_all(pairs: [Disagreement], log: Logbook) -> Bool {
   every a: Run, b: Run {
     if disagree(log, a, b) { are_listed(pairs, a, b) }
   }
-}
-
-// All the encounters between two runs, as links from one of them and back to it.
-pub type Trips {
-  pub readonly home: Run,
-  pub readonly away: Run,
-  limits: TripLimits,
-  outward: List<Link>,
-  homeward: List<Link>,
-} where home.logger != away.logger
-  claim every link in @outward + @homeward { is_encounter(link) }
-
-pub spec fn Trips.are_from(self, log: Logbook) -> Bool {
-  @limits == TripLimits.of(log.limits, @home, @away)
-    and (every link: Link { @outward.has(link) == leads(log, link, @home, @away) })
-    and every link: Link { @homeward.has(link) == leads(log, link, @away, @home) }
-}
-
-// The same encounters, as the other run sees them.
-pub fn Trips.reversed(self) -> Trips {
-  claim result.home == @away and result.away == @home
-  claim every log: Logbook {
-    if @are_from(log) { result.are_from(log) }
-  }
-
-  limits = TripLimits { ..@limits, home_ppm: @limits.away_ppm, away_ppm: @limits.home_ppm }
-  Trips { home: @away, away: @home, limits, outward: @homeward, homeward: @outward }
-}
-
-// Whether the runs would disagree if the one at home had this limit.
-pub fn Trips.would_clash(self, home_ppm: DriftPpm) -> Bool {
-  claim every log: Logbook {
-    if @are_from(log) { result == would_disagree(log, @home, home_ppm, @away) }
-  }
-
-  find_clash(@outward, @homeward, TripLimits { ..@limits, home_ppm }) is not none
 }
 
 // Gives each pair of runs that disagree once, in order.
@@ -151,32 +101,13 @@ fn find_between(lower: Run, higher: Run, notes: [CitedNote], log: Logbook) -> Di
   claim if result is some(pair) { pair.trips.are_from(log) }
   claim if disagree(log, lower, higher) { result is not none }
 
-  outward = notes.map(cited => leaving(lower, cited))
-  homeward = notes.map(cited => leaving(higher, cited))
-  prove every link in outward { leads(log, link, lower, higher) }
-  prove every link in homeward { leads(log, link, higher, lower) }
-  prove every link: Link {
-    if lower != higher and leads(log, link, lower, higher) { outward.has(link) }
-  }
-
-  prove every link: Link {
-    if lower != higher and leads(log, link, higher, lower) { homeward.has(link) }
-  }
-
-  limits = TripLimits.of(log.limits, lower, higher)
-  (there, back) = try find_clash(outward, homeward, limits)
+  trips = Trips.between(lower, higher, notes, log)
+  (there, back) = try trips.clashing_links()
   links = round_trip(there, back)
   prove links.has(there) and links.has(back)
   prove all_from(log, links)
   contradiction = Contradiction.of(links, log.limits) else panic("a clash is a contradiction")
-  trips = Trips { home: lower, away: higher, limits, outward, homeward }
   Disagreement { trips, contradiction }
-}
-
-spec fn is_between(cited: CitedNote, a: Run, b: Run) -> Bool {
-  :encounter(encounter) = cited.note else return false
-  runs = (encounter.heard.run, encounter.sent.run)
-  runs == (a, b) or runs == (b, a)
 }
 
 // The lower run comes first in a key.
@@ -200,37 +131,4 @@ fn encounters_by_pair(notes: [CitedNote]) -> Map<(Run, Run), List<CitedNote>> {
   }
 
   by_pair
-}
-
-fn leaving(run: Run, cited: CitedNote) -> Link {
-  if cited.note is :encounter(encounter) and encounter.sent.run == run {
-    :forward(cited)
-  } else {
-    :backward(cited)
-  }
-}
-
-// A looser limit never makes two runs disagree.
-pub proof fn tighter_still_disagrees(
-  log: Logbook,
-  a: Run,
-  b: Run,
-  tighter: DriftPpm,
-  looser: DriftPpm,
-) {
-  require tighter <= looser
-  claim if would_disagree(log, a, looser, b) { would_disagree(log, a, tighter, b) }
-
-  limits = TripLimits { ..TripLimits.of(log.limits, a, b), home_ppm: looser }
-  prove every there: Link, back: Link {
-    if is_encounter(there) and clash(there, back, limits) {
-      clash(there, back, TripLimits { ..limits, home_ppm: tighter })
-    }
-  } by {
-    looser_allows_more(
-      Int(stamps_of(there).0.counter) - Int(stamps_of(back).1.counter),
-      tighter,
-      looser,
-    )
-  }
 }

@@ -1,6 +1,6 @@
-import ./chain { cited_lines }
+import ./chain { cited_lines, leaving, stamps_of }
 import ./logbook
-import ./records { CitedDrift, Defaults, Encounter, Limits }
+import ./records { CitedDrift, Defaults, DriftPpm, Encounter, Limits }
 
 // The lines that show each disagreement. The first encounter is on line 2.
 fn disagreeing_lines(limits: Str, encounters: [Str]) -> List<List<Int>> {
