@@ -1,92 +1,20 @@
-// These tests run the real main on a simulated machine.
-import time
+// Runs the real main on a simulated machine, for the tests in commands/, which go by subject.
 import server/scenarios { CommandResult, run_command }
 import ./model { Sketch, Slot, could_be_true, log_text, sketch_log, stamp_in }
 import ./printed { section }
 
-const ridge_log: Str = embed "../examples/ridge.log"
+pub const ridge_log: Str = embed "../examples/ridge.log"
 
-fn with_tool(scene: fn()) {
+pub fn with_tool(scene: fn()) {
   scenarios.run(main, autostart: false, files: [("ridge.log", ridge_log)], scene)
 }
 
-fn refusal(message: Str) -> CommandResult {
+pub fn refusal(message: Str) -> CommandResult {
   CommandResult { exit_code: 2, stderr: "hindsight: {message}\n" }
 }
 
-test "a log that can't be read is refused" with scenarios {
-  with_tool(() => {
-    expect run_command("date x") == refusal("\"x\": no such file or folder")
-    expect run_command(
-      "date -",
-      input: "limits drift_ppm=1 delay_ms=0 fix_error_ms=0\nfix 1/1@0 noon\n",
-    ) == refusal("line 2: expected a time such as 2027-01-01T06:00:00Z")
-  })
-}
-
-const whole_log = """
-  limits drift_ppm=50 delay_ms=200 fix_error_ms=100
-  reading 3/1@0 23.9
-  fix 2/1@600 2027-03-05T12:00:00Z
-  encounter 2/1@600 heard 3/1@7200
-
-  """
-
-fn cut_off_at(line: Int) -> CommandResult {
-  refusal("line {line}: the log may be cut off; if this line is whole, end it with a newline")
-}
-
-test "a log whose last line has no newline is refused" with scenarios {
-  command = each("date -", "explain - 3/1@0")
-  with_tool(() => {
-    expect run_command(command, input: whole_log.trim_suffix("00\n")) == cut_off_at(4)
-    expect run_command(command, input: "{whole_log}# copied on the 6th") == cut_off_at(5)
-  })
-}
-
-test "wherever a log is cut inside a line, that line is named" with scenarios {
-  log = "{whole_log} \n# Río Napo\r\nreading 3/1@60 24.1°\n".into_bytes()
-  with_tool(() => {
-    for size in 1..=log.size {
-      kept = log[..size]
-      outcome = run_command("date -", input: kept)
-      if kept.ends_with("\n") {
-        expect outcome.exit_code == 0
-      } else {
-        expect outcome == cut_off_at(kept.count(byte => byte == '\n') + 1)
-      }
-    }
-  })
-}
-
-test "a bad line before the cut is named first, and an empty log has no limits" with scenarios {
-  cut_line = "reading 3/1@60 24.1°".bytes[..20]  // It ends inside a character.
-  with_tool(() => {
-    expect run_command("date -", input: concat([whole_log, "fix 1/1@0 noon\n", cut_line]))
-      == refusal("line 5: {logbook.Problem.bad_time.message()}")
-    expect run_command("date -", input: concat([whole_log, cut_line, "\n", cut_line]))
-      == refusal("the log isn't UTF-8 text")
-    expect run_command("date -") == refusal("line 1: {logbook.Problem.bad_limits.message()}")
-  })
-}
-
-test "a log that ends with a newline is dated" with scenarios {
-  expected = """
-    Readings dated: 1 of 1
-    Runs dated: 2 of 2
-    Contradictions: 0
-
-    When each run began
-      2/1  2027-03-05T11:49:58Z to 2027-03-05T11:50:02Z  chain 3
-      3/1  2027-03-05T09:59:57Z to 2027-03-05T10:00:03Z  chain 3>4
-
-    Readings
-      3/1@0  23.9  2027-03-05T09:59:57Z to 2027-03-05T10:00:03Z  chain 3>4
-
-    """
-  with_tool(() => {
-    expect run_command("date -", input: whole_log) == CommandResult { stdout: expected }
-  })
+pub fn table_warning(contradictions: Int) -> Text {
+  "hindsight: contradictions in this log: {contradictions}; leave out --csv to see them\n"
 }
 
 const ridge_report: Str = embed "../examples/ridge.report"
@@ -127,21 +55,6 @@ test "the largest counters and limits don't overflow" with scenarios {
     expect run_command("date -", input: log).stdout
       .ends_with("before-year-0 to after-year-9999  chain 2>3\n")
   })
-}
-
-test "a damaged log is refused, or has all of its readings reported" (
-  position: u16,
-  new_byte: u8?,
-) {
-  var bytes = copy ridge_log.bytes
-  index = Int(position) % bytes.size
-  if new_byte is some(byte) { bytes[index] = byte } else { bytes.truncate(index) }
-  log = logbook.parse(bytes.utf8() else return) catch logbook.BadLine(_) { return }
-  var output = List<u8>()
-  report.write(log, Dating.of(log), piece => output.extend(piece))
-  for reading in log.readings {
-    expect output.contains("\n  {reading.at}  {reading.value}  ")
-  }
 }
 
 test "explain walks from a fix to the stamp" with scenarios {
@@ -422,63 +335,6 @@ test "a command that exits with 1 for a log says how many contradictions it has"
   })
 }
 
-test "a simulated season can be dated, or tried against the truth" with scenarios {
-  with_tool(() => {
-    options = "--loggers 3 --days 5 --fix-hours 24"
-    expect run_command("date -", input: run_command("simulate {options}").stdout).exit_code == 0
-    outcome = run_command("trial {options}")
-    expect outcome.exit_code == 0 and outcome.stdout.contains("outside the range: 0\n")
-    expect run_command("trial {options} --bad-clocks 1").exit_code == 1
-    expect run_command("trial {options} --bad-clocks 4").exit_code == 2
-  })
-}
-
-test "the printed ranges of a simulated season hold the true times" (seed: u16) with scenarios {
-  season =
-    forest.simulate(Plan { seed, loggers: 4, days: 4, receivers: 4, fix_hours: 12, run_hours: 12 })
-  options = "--seed {seed} --loggers 4 --days 4 --receivers 4 --fix-hours 12 --run-hours 12"
-  with_tool(() => {
-    log = run_command("simulate {options}").stdout
-    outcome = run_command("date -", input: log)
-    expect outcome.exit_code == 0
-
-    rows = section(outcome.stdout, "Readings\n").map(row => row.words().map(word => copy word))
-    expect rows.map(row => "reading {row[0]} {row[1]}")
-      == log.lines().filter(line => line.starts_with("reading ")).map(line => copy line)
-
-    for row in rows {
-      [stamp, _, earliest, "to", latest, ..] = row else {
-        expect row[2..].join(" ") == "no date: no usable chain of notes reaches a satellite fix"
-        continue
-      }
-
-      at = Stamp.parse(stamp) else panic("a row begins with a stamp")
-      true_time = season.true_times.get(at) else panic("each reading has a true time")
-      expect time.parse(earliest) is some(from) and from <= true_time
-      expect time.parse(latest) is some(to) and true_time <= to
-    }
-  })
-}
-
-test "a trial fails when a false fix that nothing contradicts makes ranges miss" with scenarios {
-  expected = """
-    Readings taken: 112
-      still in the forest: 1
-      lost on the way: 0
-      in unanchored runs: 65
-      in contradicted runs: 0
-      dated, with the true time inside the range: 0
-      dated, with the true time outside the range: 46
-    Contradictions: 0
-    Width of a range: median 8 s, widest 14 s
-
-    """
-  options = "--seed 2 --loggers 2 --days 3 --receivers 1 --fix-hours 48 --false-fixes 100"
-  with_tool(() => {
-    expect run_command("trial {options}") == CommandResult { exit_code: 1, stdout: expected }
-  })
-}
-
 // Logger 7 gains one percent on both of its neighbors.
 const bad_clock_log = """
   limits drift_ppm=50 delay_ms=200 fix_error_ms=100
@@ -627,29 +483,6 @@ test "a tighter limit can make a contradiction, which cites it" with scenarios {
   })
 }
 
-test "a clock's limit that's changed or too large is refused" with scenarios {
-  changed = """
-    limits drift_ppm=50 delay_ms=200 fix_error_ms=100
-    clock 7 drift_ppm=20000
-    clock 7/1 drift_ppm=100
-    clock 7 drift_ppm=100
-    reading 7/1@0 21.5
-
-    """
-  too_large = """
-    limits drift_ppm=50 delay_ms=200 fix_error_ms=100
-    fix 7/1@0 2027-03-01T00:00:00Z error_ms=4294967295
-    clock 7 drift_ppm=1000000
-
-    """
-  with_tool(() => {
-    expect run_command("date -", input: changed)
-      == refusal("line 4: this clock already has a different limit")
-    expect run_command("date -", input: too_large)
-      == refusal("line 3: {logbook.Problem.bad_clock.message()}")
-  })
-}
-
 test "the loggers in pairs that disagree are listed, the likeliest first" with scenarios {
   expected = """
     Readings dated: 0 of 3
@@ -726,33 +559,6 @@ test "no drift limit is enough for a clock that's more than twice too fast" with
   with_tool(() => {
     expect run_command("date -", input: log) == CommandResult { exit_code: 1, stdout: expected }
   })
-}
-
-test "--state-clocks ends the same log with each bad clock's limit, in order" with scenarios {
-  command = "simulate --days 2 --bad-clocks 3"
-  lines = [6, 7, 9].map(logger => "clock {logger} drift_ppm=10152\n").join("")
-  with_tool(() => {
-    expect run_command("{command} --state-clocks")
-      == CommandResult { stdout: run_command(command).stdout + lines }
-  })
-}
-
-test "--state-clocks is refused only if a bad clock needs more than 999999" with scenarios {
-  command = "{each("simulate", "trial")} --loggers 1 --receivers 1 --days 1"
-  with_tool(() => {
-    expect run_command("{command} --drift-ppm 979998 --bad-clocks 1 --state-clocks").exit_code == 0
-    expect run_command("{command} --drift-ppm 999999 --state-clocks").exit_code == 0
-    expect run_command("{command} --drift-ppm 999999 --bad-clocks 1").exit_code == 0
-
-    refused = run_command("{command} --drift-ppm 979999 --bad-clocks 1 --state-clocks")
-    expect refused.exit_code == 2
-      and refused.stdout == ""
-      and refused.stderr.contains("above 999999")
-  })
-}
-
-fn table_warning(contradictions: Int) -> Text {
-  "hindsight: contradictions in this log: {contradictions}; leave out --csv to see them\n"
 }
 
 test "--csv prints a table in place of the report" with scenarios {
@@ -872,19 +678,6 @@ test "--csv says why it exits with 1, even if no row shows a contradiction" with
     outcome = run_command("date --csv -", input: disputed_log)
     expect outcome.stdout.lines()[1..] == ["4,1,0,21.5,,,unanchored,"]
     expect outcome.exit_code == 1 and outcome.stderr == table_warning(3)
-  })
-}
-
-test "a log that's refused gets no table or header" with scenarios {
-  log = """
-    limits drift_ppm=50 delay_ms=200 fix_error_ms=100
-    fix 1/1@0 2027-03-01T00:00:00Z
-    reading 1/1@0 20.1
-    reading 1/1@3600 2
-    """
-  with_tool(() => {
-    expect run_command("date --csv -", input: log) == cut_off_at(4)
-    expect run_command("date --csv x") == refusal("\"x\": no such file or folder")
   })
 }
 
@@ -1069,68 +862,6 @@ test "a doubtful fix outranks a doubtful clock, and one chain is enough" with sc
   })
 }
 
-fn changed_value(line: Int, earlier_line: Int) -> CommandResult {
-  refusal(
-    "line {line}: this stamp has a different value on line {earlier_line}, so a boot number may have been used twice"
-  )
-}
-
-test "two different values at one stamp are refused" with scenarios {
-  command = each("date -", "date --csv -", "explain - 7/1@0")
-  log = """
-    limits drift_ppm=50 delay_ms=200 fix_error_ms=100
-    fix 7/1@0 2027-01-01T00:00:00Z
-    reading 7/1@0 20.1
-    limits drift_ppm=50 delay_ms=200 fix_error_ms=100
-    reading 7/1@0 27.5
-
-    """
-  with_tool(() => {
-    expect run_command(command, input: log) == changed_value(5, 3)
-  })
-}
-
-test "values are compared as text, and a changed one is named before a later bad line"
-    with scenarios {
-  log = """
-    limits drift_ppm=50 delay_ms=200 fix_error_ms=100
-    fix 7/1@0 2027-01-01T00:00:00Z
-    reading 8/2@60 20.1
-    reading 8/2@60 20.1
-    reading 8/2@60 20.10
-    nonsense
-
-    """
-  with_tool(() => {
-    expect run_command("explain - 7/1@0", input: log) == changed_value(5, 3)
-  })
-}
-
-test "a value may be repeated, and may differ at another logger, boot or counter" with scenarios {
-  log = """
-    limits drift_ppm=50 delay_ms=200 fix_error_ms=100
-    fix 7/1@0 2027-01-01T00:00:00Z
-    reading 7/1@0 20.1
-    reading 7/2@0 27.5
-    reading 8/1@0 27.5
-    reading 7/1@1 27.5
-    reading 7/1@0 20.1
-
-    """
-  expected = """
-    logger,boot,counter,value,time,plus_minus_s,status,chains
-    7,1,0,20.1,2027-01-01T00:00:00Z,2,dated,2
-    7,2,0,27.5,,,unanchored,
-    8,1,0,27.5,,,unanchored,
-    7,1,1,27.5,2027-01-01T00:00:01Z,2,dated,2
-    7,1,0,20.1,2027-01-01T00:00:00Z,2,dated,2
-
-    """
-  with_tool(() => {
-    expect run_command("date --csv -", input: log) == CommandResult { stdout: expected }
-  })
-}
-
 test "the table quotes a value only if CSV needs it" with scenarios {
   log = """
     limits drift_ppm=0 delay_ms=0 fix_error_ms=0
@@ -1227,27 +958,6 @@ test "a boot between two dated ones is reported with no date" with scenarios {
     """
   with_tool(() => {
     expect run_command("date -", input: log) == CommandResult { stdout: expected }
-  })
-}
-
-test "a log may have a byte-order mark, CR LF, a time zone and a leap second" with scenarios {
-  log = """
-    \u{feff}limits drift_ppm=50 delay_ms=200 fix_error_ms=100
-    fix 1/1@0 2027-03-05T07:00:00-05:00
-    fix 2/1@0 2027-06-30T23:59:60Z
-    reading 1/1@0 24.1°
-    reading 2/1@0 24.2°
-
-    """
-  expected = """
-    logger,boot,counter,value,time,plus_minus_s,status,chains
-    1,1,0,24.1°,2027-03-05T12:00:00Z,2,dated,2
-    2,1,0,24.2°,2027-07-01T00:00:00Z,2,dated,3
-
-    """
-  with_tool(() => {
-    expect run_command("date --csv -", input: log.replace("\n", "\r\n"))
-      == CommandResult { stdout: expected }
   })
 }
 
