@@ -1,7 +1,7 @@
 // Runs the real main on a simulated machine, for the tests in commands/, which go by subject.
 import server/scenarios { CommandResult, run_command }
-import ./model { Sketch, Slot, could_be_true, log_text, sketch_log, stamp_in }
 import ./printed { section }
+import ./commands/samples { bad_clock_log, disputed_log, late_disagreement }
 
 pub const ridge_log: Str = embed "../examples/ridge.log"
 
@@ -16,95 +16,6 @@ pub fn refusal(message: Str) -> CommandResult {
 pub fn table_warning(contradictions: Int) -> Text {
   "hindsight: contradictions in this log: {contradictions}; leave out --csv to see them\n"
 }
-
-const ridge_report: Str = embed "../examples/ridge.report"
-
-test "the report has ranges, chains, undated runs and contradictions" with scenarios {
-  with_tool(() => {
-    expect run_command("date ridge.log") == CommandResult { exit_code: 1, stdout: ridge_report }
-  })
-}
-
-// The clock is nearly as fast as it may be, so each fix is better for one end of the range.
-const two_fixes = """
-  limits drift_ppm=1000 delay_ms=0 fix_error_ms=0
-  fix 1/1@0 2027-01-01T00:00:00Z
-  reading 1/1@43240 7
-  fix 1/1@86480 2027-01-02T00:00:00Z
-
-  """
-
-test "each end of a range may have its own chain" with scenarios {
-  with_tool(() => {
-    outcome = run_command("date -", input: two_fixes)
-    expect outcome.exit_code == 0
-    expect outcome.stdout.lines().last()
-      == "  1/1@43240  7  2027-01-01T11:59:55Z to 2027-01-01T12:00:05Z  chains 2 and 4"
-  })
-}
-
-test "the largest counters and limits don't overflow" with scenarios {
-  log = """
-    limits drift_ppm=999999 delay_ms=4294967295 fix_error_ms=4294967295
-    fix 1/1@4294967295 9999-12-31T23:59:59Z
-    encounter 4294967295/4294967295@0 heard 1/1@0
-    reading 4294967295/4294967295@4294967295 7
-
-    """
-  with_tool(() => {
-    expect run_command("date -", input: log).stdout
-      .ends_with("before-year-0 to after-year-9999  chain 2>3\n")
-  })
-}
-
-test "explain walks from a fix to the stamp" with scenarios {
-  expected = """
-    1/1@43240  2027-01-01T11:59:55Z to 2027-01-01T12:00:05Z  chains 2 and 4
-
-    The earliest that each counter was reached
-      2026-12-31T23:59:58Z  1/1@0           line 2: fix 1/1@0 2027-01-01T00:00:00.000Z
-      2027-01-01T11:59:55Z  1/1@43240       the clock of 1/1 counted from 0 to 43240
-
-    The latest that each counter was reached
-      2027-01-02T00:00:00Z  1/1@86480       line 4: fix 1/1@86480 2027-01-02T00:00:00.000Z
-      2027-01-01T12:00:04Z  1/1@43240       the clock of 1/1 counted from 43240 to 86480
-
-    The range ends one tick later, since the counter showed 43240 for that long.
-
-    """
-  with_tool(() => {
-    expect run_command("explain - 1/1@43240", input: two_fixes)
-      == CommandResult { stdout: expected }
-  })
-}
-
-test "explain says why a stamp has no date" with scenarios {
-  with_tool(() => {
-    expect run_command("explain ridge.log 3/2@0").stdout
-      == "3/2@0  no date: no usable chain of notes reaches a satellite fix\n\n"
-        + "Contradictions in this log: 1. A fault that only their runs could expose may remain.\n"
-    expect run_command("explain ridge.log 5/1@0").stdout.contains("line 8: encounter 5/1@40")
-    expect run_command("explain ridge.log 3/3@0") == refusal("the log has nothing at 3/3@0")
-    expect run_command("explain ridge.log 3") == refusal(logbook.Problem.bad_stamp.message())
-  })
-}
-
-// 1/1 gains 200 seconds on both 2/1 and 3/1, which their own fixes have set aside.
-const disputed_log = """
-  limits drift_ppm=50 delay_ms=200 fix_error_ms=100
-  fix 1/1@0 2027-03-01T00:00:00Z
-  fix 2/1@0 2027-03-01T00:00:00Z
-  fix 2/1@100 2027-03-01T01:00:00Z
-  fix 3/1@0 2027-03-01T00:00:00Z
-  fix 3/1@100 2027-03-01T02:00:00Z
-  encounter 1/1@1010 heard 2/1@1000
-  encounter 1/1@21210 heard 2/1@21000
-  encounter 3/1@2000 heard 1/1@2020
-  encounter 3/1@22000 heard 1/1@22220
-  encounter 4/1@50 heard 1/1@30300
-  reading 4/1@0 21.5
-
-  """
 
 test "a run that two other loggers dispute isn't dated, and dates no other" with scenarios {
   with_tool(() => {
@@ -180,18 +91,6 @@ test "a run that two boots of one logger dispute is listed, and still dated" wit
     expect run_command("date -", input: log) == CommandResult { exit_code: 1, stdout: expected }
   })
 }
-
-const late_disagreement = """
-  limits drift_ppm=50 delay_ms=200 fix_error_ms=100
-  fix 1/1@0 2027-03-01T00:00:00Z
-  fix 2/1@0 2027-03-01T00:00:00Z
-  fix 2/1@100 2027-03-01T01:00:00Z
-  encounter 1/1@900 heard 2/1@900
-  encounter 1/1@500000 heard 2/1@500000
-  encounter 1/1@521600 heard 2/1@521630
-  reading 1/1@3600 21.5
-
-  """
 
 test "two encounters may disagree though each agrees with the first" with scenarios {
   expected = """
@@ -281,74 +180,6 @@ test "pairs are listed in numeric order, and only if they're beyond the limits" 
     expect run_command("date -", input: log) == CommandResult { exit_code: 1, stdout: expected }
   })
 }
-
-test "explain ends with the number of contradictions in the log" with scenarios {
-  undated = """
-    4/1@0  no date: no usable chain of notes reaches a satellite fix
-
-    Contradictions in this log: 3. A fault that only their runs could expose may remain.
-
-    """
-  dated = """
-    1/1@3600  2027-03-01T00:59:58Z to 2027-03-01T01:00:02Z  chain 2  doubtful clock
-
-    The earliest that each counter was reached
-      2027-02-28T23:59:58Z  1/1@0           line 2: fix 1/1@0 2027-03-01T00:00:00.000Z
-      2027-03-01T00:59:58Z  1/1@3600        the clock of 1/1 counted from 0 to 3600
-
-    The latest that each counter was reached
-      2027-03-01T00:00:01Z  1/1@0           line 2: fix 1/1@0 2027-03-01T00:00:00.000Z
-      2027-03-01T01:00:01Z  1/1@3600        the clock of 1/1 counted from 0 to 3600
-
-    The range ends one tick later, since the counter showed 3600 for that long.
-
-    Contradictions in this log: 1. A fault that only their runs could expose may remain.
-
-    """
-  with_tool(() => {
-    expect run_command("explain - 4/1@0", input: disputed_log)
-      == CommandResult { exit_code: 1, stdout: undated }
-    expect run_command("explain - 1/1@3600", input: late_disagreement)
-      == CommandResult { exit_code: 1, stdout: dated }
-  })
-}
-
-test "a command that exits with 1 for a log says how many contradictions it has" (
-  drawn: List<Sketch>,
-  slot: Slot,
-) with scenarios {
-  sketches = sketch_log(drawn)
-  with_tool(() => {
-    dated = run_command("date -", input: log_text(sketches))
-    explained = run_command("explain - {stamp_in(slot)}", input: log_text(sketches))
-    count = dated.stdout.lines()[2].trim_prefix("Contradictions: ")
-    if could_be_true(sketches) {
-      expect dated.exit_code == 0 and explained.exit_code == 0
-      expect count == "0" and not explained.stdout.contains("Contradiction")
-      expect not dated.stdout.contains("doubtful")
-    } else {
-      expect dated.exit_code == 1 and explained.exit_code == 1 and count != "0"
-      expect explained.stdout.ends_with(
-        "\n\nContradictions in this log: {count}. A fault that only their runs could expose may remain.\n"
-      )
-    }
-  })
-}
-
-// Logger 7 gains one percent on both of its neighbors.
-const bad_clock_log = """
-  limits drift_ppm=50 delay_ms=200 fix_error_ms=100
-  fix 2/1@0 2027-03-01T00:00:00Z
-  encounter 7/1@1010 heard 2/1@1000
-  encounter 7/1@21210 heard 2/1@21000
-  encounter 10/1@2000 heard 7/1@2020
-  encounter 10/1@32000 heard 7/1@32320
-  encounter 4/1@500 heard 2/1@600
-  reading 2/1@36000 22.0
-  reading 7/1@3600 21.5
-  reading 10/1@3600 22.5
-
-  """
 
 test "a bad clock's own limit gets every date back" with scenarios {
   expected = """
@@ -903,64 +734,6 @@ test "--csv exits with 1 for a contradiction, though every row is dated" with sc
   })
 }
 
-test "explain spells out a contradiction that rests on the order of boots" with scenarios {
-  log = """
-    limits drift_ppm=0 delay_ms=0 fix_error_ms=0
-    fix 1/1@7200 2027-01-01T02:00:00Z
-    fix 1/5@3600 2027-01-01T02:30:00Z
-    reading 1/5@0 20.1
-
-    """
-  expected = """
-    1/5@0  no date: its run is in contradiction 1
-
-    Contradiction 1: these disagree by 1799 s more than the limits allow
-      line 3: fix 1/5@3600 2027-01-01T02:30:00.000Z
-      the clock of 1/5 counted from 0 to 3600
-      1/5 booted after 1/1@7200
-      line 2: fix 1/1@7200 2027-01-01T02:00:00.000Z
-
-    Contradictions in this log: 1. A fault that only their runs could expose may remain.
-
-    """
-  with_tool(() => {
-    expect run_command("explain - 1/5@0", input: log)
-      == CommandResult { exit_code: 1, stdout: expected }
-  })
-}
-
-test "a boot between two dated ones is reported with no date" with scenarios {
-  log = """
-    limits drift_ppm=50 delay_ms=200 fix_error_ms=100
-    fix 1/1@0 2027-03-01T00:00:00Z
-    fix 1/1@864000 2027-03-11T00:00:20Z
-    fix 1/3@0 2027-03-13T00:00:00Z
-    reading 1/1@432000 21.5
-    reading 1/2@0 21.6
-
-    """
-  expected = """
-    Readings dated: 1 of 2
-    Runs dated: 2 of 3
-    Contradictions: 0
-
-    Runs that can't be dated
-      1/2  no date: no usable chain of notes reaches a satellite fix
-
-    When each run began
-      1/1  2027-02-28T23:59:58Z to 2027-03-01T00:00:02Z  chain 2
-      1/3  2027-03-12T23:59:58Z to 2027-03-13T00:00:02Z  chain 4
-
-    Readings
-      1/1@432000  21.5  2027-03-05T23:59:57Z to 2027-03-06T00:00:23Z  chains 3 and 2
-      1/2@0  21.6  no date: no usable chain of notes reaches a satellite fix
-
-    """
-  with_tool(() => {
-    expect run_command("date -", input: log) == CommandResult { stdout: expected }
-  })
-}
-
 // Four loggers take turns to boot, a day apart.
 fn run_on_day(day: Int) -> Text { "{day % 4 + 1}/{day / 4 + 1}" }
 
@@ -1009,18 +782,5 @@ test "a ring of twelve runs is set aside, and passes no time on" with scenarios 
   with_tool(() => {
     expect run_command("date --csv -", input: log)
       == CommandResult { exit_code: 1, stdout: expected, stderr: table_warning(1) }
-  })
-}
-
-test "explain refuses a counter that the log doesn't have, even in a dated run" with scenarios {
-  log = """
-    limits drift_ppm=50 delay_ms=200 fix_error_ms=100
-    fix 1/1@0 2027-03-01T00:00:00Z
-    reading 1/1@3600 20.1
-
-    """
-  with_tool(() => {
-    expect run_command("explain - 1/1@1800", input: log)
-      == refusal("the log has nothing at 1/1@1800")
   })
 }
