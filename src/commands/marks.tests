@@ -3,7 +3,7 @@ import server/scenarios { CommandResult, run_command }
 import ../main { table_warning, with_tool }
 
 // Logger 2's receiver is five hours late, and only its third fix goes uncontradicted.
-const late_receiver = """
+const late_fixes = """
   limits drift_ppm=50 delay_ms=200 fix_error_ms=100
   fix 2/1@0 2027-03-01T05:00:00Z
   fix 3/1@0 2027-03-01T00:00:00Z
@@ -12,6 +12,11 @@ const late_receiver = """
   fix 4/1@0 2027-03-03T00:00:00Z
   encounter 2/2@0 heard 4/1@0
   fix 2/3@0 2027-03-05T05:00:00Z
+
+  """
+
+// Two runs are dated from that third fix, and two from a good one.
+const late_receiver = late_fixes + """
   encounter 5/1@0 heard 2/3@600
   fix 3/2@0 2027-03-07T00:00:00Z
   encounter 2/4@0 heard 3/2@600
@@ -141,15 +146,7 @@ test "explain has the mark on its first line" with scenarios {
 }
 
 test "a doubtful fix outranks a doubtful clock, and one chain is enough" with scenarios {
-  log = """
-    limits drift_ppm=50 delay_ms=200 fix_error_ms=100
-    fix 2/1@0 2027-03-01T05:00:00Z
-    fix 3/1@0 2027-03-01T00:00:00Z
-    encounter 2/1@0 heard 3/1@0
-    fix 2/2@0 2027-03-03T05:00:00Z
-    fix 4/1@0 2027-03-03T00:00:00Z
-    encounter 2/2@0 heard 4/1@0
-    fix 2/3@0 2027-03-05T05:00:00Z
+  log = late_fixes + """
     encounter 2/3@0 heard 9/1@0
     encounter 2/3@87264 heard 9/1@86400
     fix 9/1@0 2027-03-05T00:00:00Z
