@@ -1,8 +1,7 @@
 // These tests follow a generated log's explanations by hand, with the model's arithmetic.
 import ./logbook
 import ./model { Sketch, log_text, model_epoch, one_second, sketch_log, slow_tick, stamp_in }
-import ./printed { iso, section, take_step }
-import ./report
+import ./printed { iso, printed_report, section, take_step }
 
 type End = earliest | latest
 
@@ -34,8 +33,7 @@ test "an explanation agrees with the report, and its steps add up to its range" 
   sketches = sketch_log(drawn)
   log = logbook.parse(log_text(sketches))
   dating = Dating.of(log)
-  var printed = List<u8>()
-  report.write(log, dating, piece => printed.extend(piece))
+  printed = printed_report(log_text(sketches))
 
   count = dating.contradictions.size
   ending = if count == 0 {

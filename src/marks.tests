@@ -4,10 +4,8 @@ import random
 import ./dating { Dating }
 import ./explanation { explain }
 import ./logbook
-import ./printed { iso, section }
+import ./printed { iso, printed_report, printed_table, section }
 import ./records { Run, Stamp }
-import ./report
-import ./spreadsheet
 
 // Five loggers boot together, every other day. Some of their notes are hours out, and the rest by a
 // second or so, which gives the two ends of a range different chains.
@@ -72,11 +70,9 @@ fn Printout.checked_status(self, line: Str) -> Text? {
 fn checked_statuses(text: Str) -> List<Text> {
   log = logbook.parse(text)
   dating = Dating.of(log)
-  var words = List<u8>(), cells = List<u8>()
-  report.write(log, dating, piece => words.extend(piece))
-  spreadsheet.write(log, dating, piece => cells.extend(piece))
-  printout = Printout { log: text, report: words.into_text() else panic("a report is text") }
-  rows = (cells.utf8() else panic("a table is text")).lines()
+  printout = Printout { log: text, report: printed_report(text) }
+  csv = printed_table(text)
+  rows = csv.lines()
 
   for line in section(printout.report, "When each run began") { _ = printout.checked_status(line) }
 

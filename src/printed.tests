@@ -1,6 +1,27 @@
 // Helpers for tests that read what the program prints.
 import time
+import ./dating { Dating }
+import ./logbook
 import ./model { Bound, Sketch, clock_bound, governing, model_epoch, stamp_in }
+import ./report
+import ./spreadsheet
+
+type Output = report | csv
+
+fn printed(output: Output, text: Str) -> Text {
+  log = logbook.parse(text)
+  dating = Dating.of(log)
+  var bytes = List<u8>()
+  match output {
+    :report => report.write(log, dating, piece => bytes.extend(piece))
+    :csv => spreadsheet.write(log, dating, piece => bytes.extend(piece))
+  }
+
+  bytes.into_text() else panic("what's printed is text")
+}
+
+pub fn printed_report(log: Str) -> Text { printed(:report, log) }
+pub fn printed_table(log: Str) -> Text { printed(:csv, log) }
 
 pub fn iso(seconds: Int) -> Text { "{time.Timestamp.of(Moment.from_seconds(seconds))}" }
 

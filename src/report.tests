@@ -1,10 +1,9 @@
 // These tests read a generated log's report as a user would, and check its words against the model.
-import ./logbook
 import ./model {
   Model, ModelDrift, Quarrel, Sketch, avoiding, could_be_true, disagreeing, is_disputed_in,
   log_text, model_epoch, show_disagreement, sketch_log, stamp_in, under_clocks,
 }
-import ./printed { iso, section, take_step }
+import ./printed { iso, printed_report, section, take_step }
 import ./records { Run }
 
 const runs: List<Run> = List.filled_by(model_epoch / 4, index => stamp_in(index * 4).run)
@@ -102,13 +101,6 @@ fn Expected.check_section(self, lines: [Text], rows: [(Text, Int)]) {
     expect lines[index].starts_with("{label}  ")
     @check_verdict(lines[index].trim_prefix("{label}  "), slot)
   }
-}
-
-fn printed_report(text: Str) -> Text {
-  log = logbook.parse(text)
-  var output = List<u8>()
-  write(log, Dating.of(log), piece => output.extend(piece))
-  output.into_text() else panic("a report is text")
 }
 
 test "every date, chain, contradiction and count in a report bears checking" (drawn: List<Sketch>) {

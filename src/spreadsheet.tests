@@ -1,25 +1,14 @@
 import time
 import ./logbook
 import ./model { Sketch, log_text, sketch_log }
-import ./printed { iso, section }
+import ./printed { iso, printed_report, printed_table, section }
 
 const exact_limits = "limits drift_ppm=0 delay_ms=0 fix_error_ms=0\n"
 
 // The table's lines after its header.
-fn printed_rows(text: Str) -> List<Text> {
-  log = logbook.parse(text)
-  var output = List<u8>()
-  write(log, Dating.of(log), piece => output.extend(piece))
-  lines = (output.utf8() else panic("a table is text")).lines()
-  lines[1..].map(line => copy line)
-}
+fn printed_rows(log: Str) -> List<Text> { printed_table(log).lines()[1..].map(line => copy line) }
 
-fn reported_readings(text: Str) -> List<Text> {
-  log = logbook.parse(text)
-  var output = List<u8>()
-  report.write(log, Dating.of(log), piece => output.extend(piece))
-  section(output.utf8() else panic("a report is text"), "Readings\n")
-}
+fn reported_readings(log: Str) -> List<Text> { section(printed_report(log), "Readings\n") }
 
 fn seconds_of(date: Str) -> Int { (time.parse(date) else panic("it's a time")).seconds() }
 

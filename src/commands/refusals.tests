@@ -1,9 +1,8 @@
 // Which logs are refused, and what's said of them.
 import server/scenarios { CommandResult, run_command }
-import ../dating { Dating }
 import ../logbook
 import ../main { refusal, ridge_log, with_tool }
-import ../report
+import ../printed { printed_report }
 
 test "a log that can't be read is refused" with scenarios {
   with_tool(() => {
@@ -121,9 +120,9 @@ test "a damaged log is refused, or has all of its readings reported" (
   var bytes = copy ridge_log.bytes
   index = Int(position) % bytes.size
   if new_byte is some(byte) { bytes[index] = byte } else { bytes.truncate(index) }
-  log = logbook.parse(bytes.utf8() else return) catch logbook.BadLine(_) { return }
-  var output = List<u8>()
-  report.write(log, Dating.of(log), piece => output.extend(piece))
+  text = bytes.utf8() else return
+  log = logbook.parse(text) catch logbook.BadLine(_) { return }
+  output = printed_report(text)
   for reading in log.readings {
     expect output.contains("\n  {reading.at}  {reading.value}  ")
   }
