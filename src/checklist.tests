@@ -1,7 +1,7 @@
-import ./logbook
+import ./logs { log_of }
 
 fn checklist_of(lines: [Str]) -> List<ClockToCheck> {
-  log = logbook.parse("limits drift_ppm=0 delay_ms=0 fix_error_ms=0\n{lines.join("\n")}\n")
+  log = log_of("drift_ppm=0 delay_ms=0", lines)
   clocks_to_check(log, disagreements.find_all(log))
 }
 

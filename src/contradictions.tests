@@ -2,12 +2,12 @@ import time
 import ./chain { cited_lines }
 import ./disagreements
 import ./logbook
+import ./logs { log_of }
 import ./records { Counter }
 
 // The lines that each contradiction cites. The first note is on line 2.
 fn contradicting(notes: [Str], drift_ppm: Int = 100) -> List<List<Int>> {
-  limits = "limits drift_ppm={drift_ppm} delay_ms=0 fix_error_ms=0"
-  log = logbook.parse("{limits}\n{notes.join("\n")}\n")
+  log = log_of("drift_ppm={drift_ppm} delay_ms=0", notes)
   var graph = Graph.of(log)
   remove_all(edit graph, disagreements.find_all(log))
     .map(found => cited_lines(found.links).sorted())

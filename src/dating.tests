@@ -1,21 +1,19 @@
-import time
 import ./chain { cited_lines }
 import ./forest { Plan, simulate }
 import ./logbook
+import ./logs { log_of }
 import ./model {
   Model, Quarrel, Sketch, avoiding, could_be_true, disagreeing, is_disputed_in, log_text,
   model_epoch, sketch_log, stamp_in, under_clocks,
 }
+import ./printed { iso }
 
-fn date_lines(lines: [Str]) -> Dating {
-  Dating.of(logbook.parse("limits drift_ppm=100 delay_ms=0 fix_error_ms=0\n{lines.join("\n")}\n"))
-}
+fn date_lines(lines: [Str]) -> Dating { Dating.of(log_of("drift_ppm=100 delay_ms=0", lines)) }
 
 fn Dating.describe(self, stamp: Str) -> Text {
   match @verdict(Stamp.parse(stamp) else panic("that's a stamp")) {
     :dated(range, _) => {
-      earliest = time.Timestamp.of(Moment.from_seconds(Int(range.earliest)))
-      latest = time.Timestamp.of(Moment.from_seconds(Int(range.latest)))
+      (earliest, latest) = (iso(Int(range.earliest)), iso(Int(range.latest)))
       "{earliest} {cited_lines(range.earliest_chain)} {latest} {cited_lines(range.latest_chain)}"
     }
     :unanchored => "unanchored"

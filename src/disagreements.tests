@@ -1,12 +1,11 @@
 import ./chain { cited_lines, leaving, stamps_of }
-import ./logbook
+import ./logs { log_of }
 import ./records { CitedDrift, Defaults, DriftPpm, Encounter, Limits }
 
 // The lines that show each disagreement. The first encounter is on line 2.
 fn disagreeing_lines(limits: Str, encounters: [Str]) -> List<List<Int>> {
-  lines = encounters.map(encounter => "encounter {encounter}\n").join("")
-  find_all(logbook.parse("limits {limits} fix_error_ms=0\n{lines}"))
-    .map(pair => cited_lines(pair.contradiction.links).sorted())
+  lines = encounters.map(encounter => "encounter {encounter}")
+  find_all(log_of(limits, lines)).map(pair => cited_lines(pair.contradiction.links).sorted())
 }
 
 test "two clocks may part by their drift, two ticks and a delay, and no further" {

@@ -17,18 +17,16 @@ simulate
 clean_cost=$(cost_of date season.log)
 status=0
 
-# Takes a title, and then the arguments.
+# Takes how many times the clean season's cost is allowed, a title, and then the arguments.
 check_command() {
-  cost=$(cost_of "${@:2}")
-  echo "$cost ms against $clean_cost ms: $1"
-  [ "$cost" -le $((6 * clean_cost)) ] || { echo "  that's too slow"; status=1; }
+  cost=$(cost_of "${@:3}")
+  echo "$cost ms against $clean_cost ms: $2"
+  [ "$cost" -le $(($1 * clean_cost)) ] || { echo "  that's too slow"; status=1; }
 }
 
-check() { check_command "$2" date "$1"; }
+check() { check_command 6 "$2" date "$1"; }
 
-table_cost=$(cost_of date --csv season.log)
-echo "$table_cost ms against $clean_cost ms: the table"
-[ "$table_cost" -le $((3 * clean_cost)) ] || { echo "  that's too slow"; status=1; }
+check_command 3 "the table" date --csv season.log
 
 for fixes in "--receivers 0" "--receivers 2" "--receivers 24 --fix-hours 12"; do
   for faults in "" "--false-fixes 10" "--bad-clocks 3" "--false-fixes 50 --bad-clocks 12"; do
@@ -66,7 +64,7 @@ for fixes in "--receivers 0" "--receivers 1 --fix-hours 2000"; do
   simulate $fixes --run-hours 300
   for limit in 42 45 48; do
     sed "1s/drift_ppm=50/drift_ppm=$limit/" season.log > tight.log
-    check_command "$fixes, with a limit of $limit ppm" explain tight.log 1/1@0
+    check_command 6 "$fixes, with a limit of $limit ppm" explain tight.log 1/1@0
   done
 done
 
