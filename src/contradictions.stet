@@ -2,7 +2,7 @@
 import ./chain { Link, crosses_reboot, round_trip, starting_runs }
 import ./disagreements { Disagreement, lists_all }
 import ./disputes { disputed_runs, is_disputed }
-import ./evidence { Contradiction, is_suspect }
+import ./evidence { Contradiction, is_set_aside }
 import ./graph { Edge, Graph }
 import ./logbook { Logbook }
 import ./records { Run }
@@ -14,7 +14,7 @@ type Scope = fixes | first_encounters | notes | notes_and_reboots
 
 // The contradictions that have been found so far, and the runs on their chains.
 type Findings { contradictions: List<Contradiction> = [], set_aside: Set<Run> = Set() }
-  claim every run: Run { @set_aside.has(run) == is_suspect(@contradictions, run) }
+  claim every run: Run { @set_aside.has(run) == is_set_aside(@contradictions, run) }
 
 spec fn Findings.are_from(self, log: Logbook) -> Bool {
   every found in @contradictions {
@@ -34,22 +34,22 @@ pub fn remove_all(edit graph: Graph, pairs: [Disagreement]) -> List<Contradictio
   }
 
   claim every run: Run {
-    if is_suspect(result, run) { graph.avoids(run) }
+    if is_set_aside(result, run) { graph.avoids(run) }
   }
 
   claim every run: Run {
-    if is_disputed(graph.log, run) { is_suspect(result, run) }
+    if is_disputed(graph.log, run) { is_set_aside(result, run) }
   }
 
   var findings = Findings {}
   for scope in Scope.all {
-    while findings.search(graph, scope) { graph.set_aside(findings.set_aside) }
+    while findings.search(graph, scope) { graph.disconnect(findings.set_aside) }
   }
 
   // This comes last so that it costs no other run its dates. What's left of the graph could all be
   // true, so each pair has a run that's set aside already.
   findings.add_disputed(graph, pairs)
-  graph.set_aside(findings.set_aside)
+  graph.disconnect(findings.set_aside)
   findings.contradictions
 }
 

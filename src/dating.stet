@@ -5,7 +5,7 @@ import ./contradictions
 import ./disagreements { Disagreement, lists_all }
 import ./disputes { is_disputed }
 import ./doubts { Doubt, Doubts, has_doubtful_clock, has_doubtful_fix }
-import ./evidence { Contradiction, DateRange, is_suspect }
+import ./evidence { Contradiction, DateRange, is_set_aside }
 import ./graph { Graph }
 import ./logbook { Logbook }
 import ./records { Limits, Run, Stamp }
@@ -17,8 +17,8 @@ import ./truth {
 
 pub type Verdict =
   | dated(DateRange, Doubt?)
-  | unanchored                 // No chain reaches a fix, or none that avoids contradicted runs.
-  | contradicted(number: Int)  // The first whose chain the run is on. They count from 1.
+  | unanchored              // No chain reaches a fix, or none avoids the runs set aside.
+  | set_aside(number: Int)  // The first contradiction that the run is in. They count from 1.
 
 spec fn is_first_with(found: [Contradiction], number: Int, run: Run) -> Bool {
   1 <= number <= found.size
@@ -54,12 +54,12 @@ pub type Dating {
   }
 
   claim every run: Run {
-    if is_disputed(@log, run) { is_suspect(@contradictions, run) }
+    if is_disputed(@log, run) { is_set_aside(@contradictions, run) }
   }
 
   // The runs on contradictions' chains are the ones with numbers, and the searches leave them out.
   claim every run: Run {
-    @contradiction_numbers.has(run) == is_suspect(@contradictions, run)
+    @contradiction_numbers.has(run) == is_set_aside(@contradictions, run)
   }
   claim every run, _ in @contradiction_numbers { @earliest.avoids(run) and @latest.avoids(run) }
   claim every run, number in @contradiction_numbers { is_first_with(@contradictions, number, run) }
@@ -90,7 +90,7 @@ pub fn Dating.of(log: Logbook) -> Dating {
   doubts = Doubts.of(found, pairs)
 
   // No chain reaches these runs, so searching them would only take time.
-  graph.set_aside(Set.of(runs).difference(anchored))
+  graph.disconnect(Set.of(runs).difference(anchored))
   earliest = tightest_chains(graph, :to_epoch)
   latest = tightest_chains(graph, :from_epoch)
   Dating {
@@ -109,7 +109,7 @@ pub fn Dating.of(log: Logbook) -> Dating {
 
 fn number_runs(found: [Contradiction]) -> Map<Run, Int> {
   claim every run: Run {
-    if is_suspect(found, run) { result.has(run) }
+    if is_set_aside(found, run) { result.has(run) }
   }
 
   claim every run, number in result { is_first_with(found, number, run) }
@@ -170,7 +170,7 @@ pub fn Dating.verdict(self, at: Stamp) -> Verdict {
 
   // No date rests on a run that's on a contradiction's chain.
   claim every run: Run {
-    if result is :dated(range, _) and is_suspect(@contradictions, run) {
+    if result is :dated(range, _) and is_set_aside(@contradictions, run) {
       not passes_through(range.earliest_chain, run) and not passes_through(range.latest_chain, run)
     }
   } by {
@@ -190,8 +190,8 @@ pub fn Dating.verdict(self, at: Stamp) -> Verdict {
   }
 
   // The runs on contradictions' chains, and no others, are referred to the first that they're in.
-  claim (result is :contradicted(_)) == is_suspect(@contradictions, at.run)
-  claim if result is :contradicted(number) { is_first_with(@contradictions, number, at.run) }
+  claim (result is :set_aside(_)) == is_set_aside(@contradictions, at.run)
+  claim if result is :set_aside(number) { is_first_with(@contradictions, number, at.run) }
 
   // A stamp is dated exactly when a usable chain reaches it.
   claim if result is :dated(range, _) { is_usable(@log, @contradictions, range.latest_chain, at) }
@@ -208,7 +208,7 @@ pub fn Dating.verdict(self, at: Stamp) -> Verdict {
           and not has_doubtful_fix(range, @contradictions))
   }
 
-  if @contradiction_numbers.get(at.run) is some(number) { return :contradicted(number) }
+  if @contradiction_numbers.get(at.run) is some(number) { return :set_aside(number) }
   if not @anchored.has(at.run) { return :unanchored }
   node = @graph.node(:tick(at))
   earliest_chain = @earliest.chain(@graph, @graph.epoch(), node) else panic("the run is anchored")

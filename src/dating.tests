@@ -17,7 +17,7 @@ fn Dating.describe(self, stamp: Str) -> Text {
       "{earliest} {cited_lines(range.earliest_chain)} {latest} {cited_lines(range.latest_chain)}"
     }
     :unanchored => "unanchored"
-    :contradicted(number) => "contradiction {number}"
+    :set_aside(number) => "contradiction {number}"
   }
 }
 
@@ -42,7 +42,7 @@ test "a lonely boot between two dated ones gets no date, nor do runs that only m
   expect dating.describe(each("1/2@0", "2/1@0", "3/1@0")) == "unanchored"
 }
 
-test "a contradicted run passes no time on" {
+test "a run that's set aside passes no time on" {
   dating = date_lines([
     "fix 1/1@0 2027-01-01T00:00:00Z",
     "fix 1/1@9 2027-01-05T00:00:00Z",
@@ -81,16 +81,16 @@ fn check_against_model(sketches: [Sketch]) {
 
   check_blame(sketches, dating.contradictions)
 
-  suspects = dating.contradictions.flat_map(found => found.runs().keys())
-  trusted = avoiding(sketches, suspects)
+  set_aside = dating.contradictions.flat_map(found => found.runs().keys())
+  trusted = avoiding(sketches, set_aside)
   expect could_be_true(trusted)
 
   model = Model.of(trusted, orders_boots: false)
   for slot in 0..model_epoch {
     at = stamp_in(slot)
     verdict = dating.verdict(at)
-    if suspects.has(at.run) {
-      expect verdict is :contradicted(number)
+    if set_aside.has(at.run) {
+      expect verdict is :set_aside(number)
         and dating.contradictions.find_where(found => found.runs().has(at.run)) == number - 1
     } else if model.range(slot) is some((earliest, latest)) {
       :dated(range, _) = verdict else panic("the model dates this stamp")
@@ -120,10 +120,10 @@ test "what a season's long contradictions leave could all be true, and gives the
   dating = Dating.of(log)
   expect not dating.contradictions.is_empty()
 
-  suspects = dating.contradictions.flat_map(found => found.runs().keys())
+  set_aside = dating.contradictions.flat_map(found => found.runs().keys())
   log.notes.retain(kept => match kept.note {
-    :fix(fix) => not suspects.has(fix.at.run)
-    :encounter(met) => not suspects.has(met.heard.run) and not suspects.has(met.sent.run)
+    :fix(fix) => not set_aside.has(fix.at.run)
+    :encounter(met) => not set_aside.has(met.heard.run) and not set_aside.has(met.sent.run)
   })
 
   rest = Dating.of(log)

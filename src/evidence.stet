@@ -92,7 +92,8 @@ pub fn Contradiction.of(take links: List<Link>, limits: Limits) -> Contradiction
   Contradiction { limits: proof_only(limits), links, excess_picos: -total }
 }
 
-pub spec fn is_suspect(found: [Contradiction], run: Run) -> Bool {
+// A run on a contradiction's chain is set aside. It gets no date, and helps to date no other.
+pub spec fn is_set_aside(found: [Contradiction], run: Run) -> Bool {
   any contradiction in found { passes_through(contradiction.links, run) }
 }
 

@@ -12,7 +12,7 @@ pub fn explain(dating: Dating, at: Stamp) -> Text {
       + explain_latest(range.latest_chain, limits)
       + "\nThe range ends one tick later, since the counter showed {at.counter} for that long.\n"
     :unanchored => ""
-    :contradicted(number) =>
+    :set_aside(number) =>
       "\n{describe_contradiction(number, dating.contradictions[number - 1], limits)}"
   }
 

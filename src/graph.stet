@@ -162,8 +162,9 @@ pub spec fn Graph.avoids(self, run: Run) -> Bool {
   every edge in @note_edges { not touches(edge.link, run) }
 }
 
-// Cuts these runs off, so that no chain passes through them. Nodes keep their numbers.
-pub fn Graph.set_aside(edit self, runs: Set<Run>) {
+// Drops these runs' tracks and edges, so that no chain passes through them. Nodes keep their
+// numbers.
+pub fn Graph.disconnect(edit self, runs: Set<Run>) {
   claim identical(@log, old @log)
   claim every run in runs { @avoids(run) }
   claim every run: Run {

@@ -118,8 +118,8 @@ pub fn Quarrel.log(self) -> List<Sketch> {
 pub fn log_text(sketches: [Sketch]) -> Text { sketches.map(sketch => "{sketch.text()}\n").join("") }
 
 // Blanks out the notes that involve these runs. The other lines keep their numbers.
-pub fn avoiding(sketches: [Sketch], suspects: [Run]) -> List<Sketch> {
-  sketches.map(sketch => if sketch.runs().any(run => suspects.has(run)) {
+pub fn avoiding(sketches: [Sketch], set_aside: [Run]) -> List<Sketch> {
+  sketches.map(sketch => if sketch.runs().any(run => set_aside.has(run)) {
     Sketch.other(:blank)
   } else {
     sketch

@@ -84,7 +84,7 @@ pub fn describe_verdict(verdict: Verdict) -> Text {
       "{dates}  {label} {chains.join(" and ")}{ending}"
     }
     :unanchored => "no date: no usable chain of notes reaches a satellite fix"
-    :contradicted(number) => "no date: its run is in contradiction {number}"
+    :set_aside(number) => "no date: its run is in contradiction {number}"
   }
 }
 

@@ -35,6 +35,6 @@ fn verdict_cells(verdict: Verdict) -> List<Text> {
       [format_date(bar.middle), "{bar.plus_minus}", status, format_chains(range).join(" and ")]
     }
     :unanchored => ["", "", "unanchored", ""]
-    :contradicted(number) => ["", "", "contradiction {number}", ""]
+    :set_aside(number) => ["", "", "contradiction {number}", ""]
   }
 }

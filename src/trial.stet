@@ -11,7 +11,7 @@ pub data Score {
   lost: Int,     // readings that are nowhere
   contradictions: Int,
   unanchored: Int = 0,
-  contradicted: Int = 0,
+  set_aside: Int = 0,
   missed: Int = 0,          // dated readings whose true time is outside their range
   widths: List<i128> = [],  // of every dated reading's range, in seconds, from the narrowest
 }
@@ -41,7 +41,7 @@ pub fn Score.of(season: Season) -> Score {
         score.widths.push(range.latest - range.earliest)
       }
       :unanchored => score.unanchored += 1
-      :contradicted(_) => score.contradicted += 1
+      :set_aside(_) => score.set_aside += 1
     }
   }
 
@@ -61,7 +61,7 @@ pub fn Score.report(self) -> Text {
       still in the forest: {@waiting}
       lost on the way: {@lost}
       in unanchored runs: {@unanchored}
-      in contradicted runs: {@contradicted}
+      in contradicted runs: {@set_aside}
       dated, with the true time inside the range: {@widths.size - @missed}
       dated, with the true time outside the range: {@missed}
     Contradictions: {@contradictions}

@@ -26,13 +26,13 @@ test "bad clocks and false fixes are reported" {
   seeded = Plan { ..small, seed: each(1, 2, 3) }
   plan = each(Plan { ..seeded, bad_clocks: 1 }, Plan { ..seeded, fix_hours: 1, false_fixes: 50 })
   score = Score.of(simulate(plan))
-  expect score.contradictions > 0 and score.contradicted > 0
+  expect score.contradictions > 0 and score.set_aside > 0
 }
 
 // Above this, a bad clock's limit can't be stated, and the plan is refused.
 type StatableDrift = Int where 0 <= it <= 979_998
 
-test "with the bad clocks stated, nothing is contradicted and no range misses" (
+test "with the bad clocks stated, nothing is set aside and no range misses" (
   seed: u64,
   any_drift: StatableDrift,
 ) {
@@ -55,7 +55,7 @@ test "one fix that's a day off is caught, and spoils no date" {
   if edit season.collected[index] is :note(:fix(fix)) { fix.time += each(24h, -24h) }
   score = Score.of(season)
   expect score.contradictions == 1 and score.missed == 0
-  expect score.widths.size > score.contradicted
+  expect score.widths.size > score.set_aside
 }
 
 test "a true time outside its range is counted" {
