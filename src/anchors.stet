@@ -1,5 +1,5 @@
-// Finds the runs that notes tie to a satellite fix. It takes no notice of times, and shares nothing
-// with the search for the tightest chains, so a slip in that search can't leave a run undated.
+// Finds the runs that notes tie to a fix. It takes no notice of times, and shares nothing with the
+// search for the tightest chains, so a slip in that search can't leave a run undated.
 import ./chain { Link }
 import ./evidence { Contradiction, is_set_aside }
 import ./logbook { CitedNote, Logbook }

@@ -25,7 +25,7 @@ pub type DateRange {
     }
   }
 
-  // No date is invented: both ends come from a satellite.
+  // No date is invented: both ends come from a fix.
   claim @latest_chain.first() is some(:forward(cited)) and cited.note is :fix(_)
   claim @earliest_chain.last() is some(:backward(cited)) and cited.note is :fix(_)
 

@@ -45,7 +45,7 @@ const echo_percent = 2         // of packets, which arrive twice
 const rate_change_percent = 1  // of wakes
 
 pub data Season {
-  limits: Defaults,
+  defaults: Defaults,
   collected: List<Record>,         // what reached the station
   waiting: List<Record>,           // what the loggers' outboxes held at the end
   true_times: Map<Stamp, Moment>,  // of every reading that was taken
@@ -53,7 +53,7 @@ pub data Season {
 }
 
 pub fn Season.log(self) -> Text {
-  var text = logbook.format(@limits, @collected)
+  var text = logbook.format(@defaults, @collected)
   for (id, drift_ppm) in @stated_clocks { text.add("{logbook.format_clock(id, drift_ppm)}\n") }
   text
 }
@@ -66,14 +66,14 @@ pub fn simulate(plan: Plan) -> Season {
     forest.handle(next.event)
   }
 
-  limits = Defaults {
+  defaults = Defaults {
     drift_ppm: plan.drift_ppm,
     delay_ms: u32(max_delay.ms()),
     fix_error_ms: u32(max_fix_error.ms()),
   }
 
   Season {
-    limits,
+    defaults,
     collected: forest.station.collected.keys(),
     waiting: forest.sites.flat_map(site => site.logger.outbox.waiting.into_list()),
     true_times: forest.true_times,

@@ -234,9 +234,9 @@ fn parse_fix(at: Str, moment: Str) -> Fix {
 
 fn parse_stamp(word: Str) -> Stamp { Stamp.parse(word) else fail Problem.bad_stamp }
 
-pub fn format(limits: Defaults, entries: [Record]) -> Text {
-  var text = "limits drift_ppm={limits.drift_ppm} delay_ms={limits.delay_ms}"
-  text.add(" fix_error_ms={limits.fix_error_ms}\n")
+pub fn format(defaults: Defaults, entries: [Record]) -> Text {
+  var text = "limits drift_ppm={defaults.drift_ppm} delay_ms={defaults.delay_ms}"
+  text.add(" fix_error_ms={defaults.fix_error_ms}\n")
   for record in entries {
     match record {
       :reading(reading) => text.add("reading {reading.at} {reading.value}\n")

@@ -72,7 +72,7 @@ const first_stamp = Run { logger: 1, boot: 1 }.at(0)
 // Its one reading is dated to within a second of the epoch.
 fn season_with_reading_at(true_time: Moment) -> Season {
   Season {
-    limits: Defaults { drift_ppm: 0, delay_ms: 0, fix_error_ms: 0 },
+    defaults: Defaults { drift_ppm: 0, delay_ms: 0, fix_error_ms: 0 },
     collected: [
       :reading(Reading { at: first_stamp, value: "20" }),
       :note(:fix(Fix { at: first_stamp, time: Moment.epoch() })),

@@ -5,7 +5,7 @@ import ./dating { Dating }
 import ./explanation { explain }
 import ./logbook
 import ./printed { iso, printed_report, printed_table, section }
-import ./records { Run, Stamp }
+import ./records { Stamp }
 
 // Five loggers boot together, every other day. Some of their notes are hours out, and the rest by a
 // second or so, which gives the two ends of a range different chains.
