@@ -2,7 +2,7 @@
 import ./chain { Link, Point, seconds_rounded_down, seconds_rounded_up }
 import ./dating { Dating }
 import ./records { Limits, Stamp }
-import ./report { describe_contradiction, describe_link, describe_verdict, format_date }
+import ./wording { describe_contradiction, describe_link, describe_verdict, format_date }
 
 pub fn explain(dating: Dating, at: Stamp) -> Text {
   verdict = dating.verdict(at)

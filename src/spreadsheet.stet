@@ -3,8 +3,9 @@ import csv
 import io
 import ./dating { Dating, Verdict }
 import ./logbook { Logbook }
+import ./output { write_lines }
 import ./records { Reading }
-import ./report { format_chains, format_date, write_lines }
+import ./wording { format_chains, format_date }
 
 const header = "logger,boot,counter,value,time,plus_minus_s,status,chains\n"
 
