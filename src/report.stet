@@ -3,8 +3,10 @@ import io
 import ./chain { cited_lines }
 import ./checklist { ClockToCheck, clocks_to_check }
 import ./dating { Dating }
+import ./disagreements { Disagreement }
 import ./logbook { Logbook }
 import ./output { write_lines }
+import ./records { Reading, Run }
 import ./wording { describe_contradiction, describe_verdict }
 
 const caution =
@@ -15,40 +17,51 @@ pub fn write(log: Logbook, dating: Dating, add: fn([u8]) fails io.Error) {
   proved require identical(dating.log, log)
 
   undated = Set.of(dating.runs.filter(run => dating.verdict(run.at(0)) is not :dated(_, _)))
-  dated_readings = log.readings.count(reading => not undated.has(reading.at.run))
-  add("Readings dated: {dated_readings} of {log.readings.size}\n")
+  write_totals(log.readings, dating, undated, add)
+  write_contradictions(dating, add)
+  write_runs("Runs that can't be dated", undated.keys(), dating, add)
+  write_pairs(dating.disagreements, add)
+  write_clocks(clocks_to_check(log, dating.disagreements), add)
+  write_runs("When each run began", dating.runs.filter(run => not undated.has(run)), dating, add)
+  write_readings(log.readings, dating, add)
+}
+
+fn write_totals(
+  readings: [Reading],
+  dating: Dating,
+  undated: Set<Run>,
+  add: fn([u8]) fails io.Error,
+) {
+  dated_readings = readings.count(reading => not undated.has(reading.at.run))
+  add("Readings dated: {dated_readings} of {readings.size}\n")
   add("Runs dated: {dating.runs.size - undated.size} of {dating.runs.size}\n")
   add("Contradictions: {dating.contradictions.size}\n")
+}
 
+fn write_contradictions(dating: Dating, add: fn([u8]) fails io.Error) {
   for index, contradiction in dating.contradictions {
-    add("\n{describe_contradiction(index + 1, contradiction, log.limits)}")
+    add("\n{describe_contradiction(index + 1, contradiction, dating.limits())}")
   }
 
   if not dating.contradictions.is_empty() { add("\n{caution}\n") }
+}
 
-  if not undated.is_empty() { add("\nRuns that can't be dated\n") }
-  for run in undated {
-    add("  {run}  {describe_verdict(dating.verdict(run.at(0)))}\n")
-  }
+fn write_runs(heading: Str, runs: [Run], dating: Dating, add: fn([u8]) fails io.Error) {
+  if not runs.is_empty() { add("\n{heading}\n") }
+  write_lines(runs, add, run => "  {run}  {describe_verdict(dating.verdict(run.at(0)))}\n")
+}
 
-  if not dating.disagreements.is_empty() { add("\nRuns whose encounters disagree\n") }
-  for pair in dating.disagreements {
+fn write_pairs(pairs: [Disagreement], add: fn([u8]) fails io.Error) {
+  if not pairs.is_empty() { add("\nRuns whose encounters disagree\n") }
+  for pair in pairs {
     lines = cited_lines(pair.contradiction.links).sorted()
     add("  {pair.lower()} and {pair.higher()}  lines {lines[0]} and {lines[1]}\n")
   }
+}
 
-  clocks = clocks_to_check(log, dating.disagreements)
+fn write_clocks(clocks: [ClockToCheck], add: fn([u8]) fails io.Error) {
   if not clocks.is_empty() { add("\nClocks to check\n") }
   for clock in clocks { add("  {describe_clock(clock)}\n") }
-
-  if undated.size < dating.runs.size { add("\nWhen each run began\n") }
-  dated = dating.runs.filter(run => not undated.has(run))
-  write_lines(dated, add, run => "  {run}  {describe_verdict(dating.verdict(run.at(0)))}\n")
-
-  if not log.readings.is_empty() { add("\nReadings\n") }
-  write_lines(log.readings, add, reading => {
-    "  {reading.at}  {reading.value}  {describe_verdict(dating.verdict(reading.at))}\n"
-  })
 }
 
 fn describe_clock(clock: ClockToCheck) -> Text {
@@ -59,4 +72,11 @@ fn describe_clock(clock: ClockToCheck) -> Text {
   }
 
   "logger {clock.logger}  disagrees with {clock.disagrees_with} of {clock.met} met  {need}"
+}
+
+fn write_readings(readings: [Reading], dating: Dating, add: fn([u8]) fails io.Error) {
+  if not readings.is_empty() { add("\nReadings\n") }
+  write_lines(readings, add, reading => {
+    "  {reading.at}  {reading.value}  {describe_verdict(dating.verdict(reading.at))}\n"
+  })
 }
