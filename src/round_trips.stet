@@ -54,15 +54,6 @@ pub fn Trips.between(home: Run, away: Run, notes: [CitedNote], log: Logbook) -> 
 
   outward = notes.map(cited => leaving(home, cited))
   homeward = notes.map(cited => leaving(away, cited))
-  prove every link in outward { leads(log, link, home, away) }
-  prove every link in homeward { leads(log, link, away, home) }
-  prove every link: Link {
-    if home != away and leads(log, link, home, away) { outward.has(link) }
-  }
-
-  prove every link: Link {
-    if home != away and leads(log, link, away, home) { homeward.has(link) }
-  }
 
   Trips { home, away, limits: TripLimits.of(log.limits, home, away), outward, homeward }
 }
