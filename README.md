@@ -224,8 +224,8 @@ run, it can take twenty seconds. Two things can take longer:
 
 ## How far to trust it
 ### What is proved
-The compiler proves these rules for every log. [src/truth.stet](src/truth.stet) says what it means for a
-note to be true, in whole microseconds.
+The compiler proves these rules of what the program works out, for every log, and not of the text that
+it prints. [src/truth.stet](src/truth.stet) says what it means for a note to be true, in whole microseconds.
 
 - **A range holds the true time,** if the notes on its chains are true within their errors, and the
   clocks on them keep their limits. An error bar covers its whole range.
@@ -238,7 +238,7 @@ note to be true, in whole microseconds.
   for error is listed, and a run that does so with two other loggers is set aside.
 - **The advice follows from what was found.** Each mark is given just when its rule above says. The
   clocks to check are the listed pairs' loggers. Each has the least limit, if there is one, that would
-  bring its listed pairs within that allowance.
+  bring its listed pairs within that allowance, if all of its runs had it and other loggers kept theirs.
 - **A log is refused** if it doesn't end with a newline, gives a logger or a run two different limits,
   or has two different values at one stamp.
 
@@ -247,8 +247,8 @@ both of a reading's chains, that they join up without using the order of boots, 
 or a listed pair is impossible. If a check fails, it panics, and what it had printed is incomplete.
 
 Two rules are proved of the loggers themselves. Each boot gets a higher number, which the logger puts
-on its records and beacons. And every record that a logger has stored is at the station or still waiting
-at some logger, despite reboots and packets that are lost, repeated or reordered.
+on each record and beacon that it makes. And every record that a logger has stored is at the station or
+still waiting at some logger, despite reboots and packets that are lost, repeated or reordered.
 
 That last proof uses the radio of [src/network.stet](src/network.stet), and not the simulated forest.
 It supposes that no packet is altered or forged, and that the power fails only between a logger's steps.
